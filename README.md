@@ -1,0 +1,3 @@
+# guardband
+
+Sets acceptance limits from a false-accept target, and drafts calibration certificates.
