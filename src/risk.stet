@@ -1,0 +1,103 @@
+// The population's false-accept probability: the chance that a unit is out of tolerance, and yet
+// is measured inside the acceptance window. True values are normal and centered in the tolerance,
+// and a measurement adds a normal error.
+import big { Integer }
+import math { tau }
+import ./number { Number }
+
+// A standard deviation. Its range is that of a Number, which keeps every ratio below finite.
+pub type Deviation = F64 where 1e-100 <= it <= 1e100
+
+// `window` follows from the two fields before it. It's given anyway, since subtracting them as
+// floats could lose a narrow window altogether.
+pub data Setup {
+  tolerance: F64,  // the distance between the tolerance limits
+  // how far each end of the window is inside the tolerance, or outside if negative
+  guard_band: F64,
+  window: F64,  // the width of the window
+  spread: Deviation,
+  uncertainty: Deviation,
+}
+
+// A normal tail beyond this many deviations is under 1e-116, and so far below any target.
+const reach = 23.0
+
+// A unit that's this many uncertainties inside the window is accepted, to a float's precision.
+const certain = 9.0
+
+// The integral's relative error is under 1e-8 in the tests, so adding this gives an upper bound.
+const margin = 1e-6
+
+const significant_digits = 4
+
+// Returns the probability rounded up, so that the figure on a draft is the one that met the target.
+pub fn upper_bound(setup: Setup) -> Number {
+  padded = max(probability(setup) * (1.0 + margin), F64.from_decimal(1, -number.places))
+  magnitude = padded.log10().floor().to_int() else panic("a probability is finite")
+  exponent = max(magnitude - (significant_digits - 1), -number.places)
+  digits =
+    (padded / F64.from_decimal(1, exponent)).ceil().to_int() else panic("a probability is finite")
+
+  Number.scaled(Integer.from_int(digits), exponent)
+}
+
+// Adds up the units above the upper tolerance limit, and doubles that for those below the lower.
+fn probability(setup: Setup) -> F64 {
+  (spread, uncertainty) = (setup.spread, setup.uncertainty)
+  limit = setup.tolerance / 2.0 / spread
+
+  // If the window reaches well beyond the tolerance, the nearest bad units are all accepted.
+  // They're counted first, so that the integral covers only the part where acceptance falls off.
+  overhang = max(-setup.guard_band - certain * uncertainty, 0.0)
+  always_accepted = normal_mass(limit, overhang / spread)
+
+  // The integral starts this many spreads above the center, and uncertainties above the window.
+  above_center = limit + overhang / spread
+  above_window = max(setup.guard_band / uncertainty, -certain)
+  length = min((reach - above_center) * spread, (reach - above_window) * uncertainty)
+  sometimes_accepted = integral(max(length, 0.0), further => {
+    density = normal_density(above_center + further / spread) / spread
+    density * normal_mass(above_window + further / uncertainty, setup.window / uncertainty)
+  })
+
+  total = 2.0 * (always_accepted + sometimes_accepted)
+  if not total >= 0.0 { panic("a probability is a number, and isn't negative") }
+  total
+}
+
+fn normal_density(z: F64) -> F64 { (-z * z / 2.0).exp() / tau.sqrt() }
+
+fn normal_tail(z: F64) -> F64 { (z / F64(2).sqrt()).erfc() / 2.0 }
+
+// The chance that a standard normal value lies between `start` and `start + width`.
+fn normal_mass(start: F64, width: F64) -> F64 {
+  // The two tails of a thin slice would cancel each other out.
+  if width * (1.0 + start.abs()) < 1e-4 { return normal_density(start + width / 2.0) * width }
+  normal_tail(start) - normal_tail(start + width)
+}
+
+// The five-point Gauss-Legendre rule for -1 to 1, as positions and weights.
+const gauss_points = [
+  (-0.906179845938664, 0.23692688505618908),
+  (-0.5384693101056831, 0.47862867049936647),
+  (0.0, 0.5688888888888889),
+  (0.5384693101056831, 0.47862867049936647),
+  (0.906179845938664, 0.23692688505618908),
+]
+
+// With this many, a panel spans at most a quarter of the smaller deviation.
+const panels = 128
+
+// Integrates `height` from 0 to `length`.
+fn integral(length: F64, height: fn(F64) -> F64) -> F64 {
+  half_panel = length / F64(panels) / 2.0
+  var total = 0.0
+  for panel in 0..panels {
+    middle = F64(2 * panel + 1) * half_panel
+    for (position, weight) in gauss_points {
+      total += weight * half_panel * height(middle + position * half_panel)
+    }
+  }
+
+  total
+}

@@ -1,0 +1,78 @@
+import ./helpers { exact }
+
+fn setup_of(half_tolerance: F64, guard_band: F64, spread: F64, uncertainty: F64) -> Setup {
+  window = 2.0 * (half_tolerance - guard_band)
+  Setup { tolerance: 2.0 * half_tolerance, guard_band, window, spread, uncertainty }
+}
+
+// The expected values come from mpmath, at 150 digits, by an integral over the measured value
+// instead of the true one. The first is the resistor example of JCGM 106.
+test "it matches values that were worked out another way" {
+  (setup, expected) = each(
+    (setup_of(0.2, 0.02, 0.12, 0.04), 0.00987829152),
+    (setup_of(1.0, 0.0, 0.5102, 0.125), 0.00858190598),
+    (setup_of(1.0, 0.3, 1.0, 0.5), 0.0310530736),
+    (setup_of(1.0, 0.9, 1.0, 0.05), 1.29791449e-75),
+    (setup_of(1.0, 0.0, 0.08, 0.02), 2.86500944e-36),
+    (setup_of(1.0, -0.25, 2.0, 1e-9), 0.0851040194),
+    (setup_of(1.0, 0.5, 1.0, 1e12), 1.26588578e-13),
+    (setup_of(1.0, 0.0, 1e12, 0.1), 3.18309886e-14),
+    (setup_of(1.0, 0.999999, 3.0, 2.0), 1.21244375e-7),
+    (setup_of(1.0, 2e-15, 0.5, 1e-15), 1.83368496e-18),
+  )
+
+  expect (probability(setup) / expected - 1.0).abs() < 1e-8
+}
+
+test "the bound is rounded up, and is never zero" {
+  expect upper_bound(setup_of(0.2, 0.02, 0.12, 0.04)) == exact("0.009879")
+  expect upper_bound(setup_of(1.0, 0.9, 1.0, 0.05)) == exact("1.298e-75")
+  expect upper_bound(setup_of(1.0, 0.5, 1e-6, 1e-6)) == exact("1e-100")
+}
+
+fn plain_tail(z: F64) -> F64 { (z / 1.4142135623730951).erfc() / 2.0 }
+
+// Cuts the bad units into thin slices. The further out a unit is, the less often it's accepted, so
+// the two ends of each slice give a sum that's too low and one that's too high.
+fn plain_bracket(half_tolerance: F64, half_window: F64, spread: F64, error: F64) -> (F64, F64) {
+  step = min(spread, error) / 200.0
+  var low = 0.0, high = 0.0, share_beyond = plain_tail(half_tolerance / spread)
+  var accepted = plain_acceptance(half_tolerance, half_window, error)
+  for slice in 1..=3000 {
+    edge = half_tolerance + F64(slice) * step
+    share = share_beyond - plain_tail(edge / spread)
+    share_beyond = plain_tail(edge / spread)
+    high += share * accepted
+    accepted = plain_acceptance(edge, half_window, error)
+    low += share * accepted
+  }
+
+  (2.0 * low, 2.0 * (high + share_beyond * accepted))
+}
+
+fn plain_acceptance(value: F64, half_window: F64, error: F64) -> F64 {
+  plain_tail((value - half_window) / error) - plain_tail((value + half_window) / error)
+}
+
+type Percent = Int where 1 <= it <= 400
+type GuardPercent = Int where -5 <= it <= 99
+
+test "the bound lies between a slow lower sum and a slow upper one" (
+  guard_percent: GuardPercent,
+  spread_percent: Percent,
+  error_percent: Percent,
+) {
+  (guard_band, spread, error) = (F64(guard_percent), F64(spread_percent), F64(error_percent))
+  (low, high) = plain_bracket(100.0, 100.0 - guard_band, spread, error)
+  bound = upper_bound(setup_of(100.0, guard_band, spread, error)).float()
+  expect low <= bound <= high * 1.002 + 2e-100
+}
+
+test "at the ends of every range, it's no more than the share of bad units" {
+  half_tolerance = each(1e-100, 1.0, 1e100)
+  guard_band = each(-1e100, -1.0, -1e-100, 0.0, half_tolerance / 2.0)
+  spread = each(1e-100, 1.0, 1e100)
+  bound = upper_bound(setup_of(half_tolerance, guard_band, spread, each(1e-100, 1.0, 1e100)))
+  expect bound.is_positive()
+  expect bound.float() <= 2.0 * plain_tail(half_tolerance / spread) * 1.002 + 2e-100
+}
