@@ -42,7 +42,13 @@ pub fn Number.scaled(digits: Integer, exponent: Int) -> Number {
   Number { units: digits.mul(Integer.from_int(10).pow(places + exponent)) }
 }
 
-pub fn Number.whole(count: Int) -> Number { Number.scaled(Integer.from_int(count), 0) }
+pub fn Number.zero() -> Number {
+  claim result.value() == 0
+
+  Number { units: Integer.from_int(0) }
+}
+
+pub fn Number.one() -> Number { Number.scaled(Integer.from_int(1), 0) }
 
 pub fn Number.is_positive(self) -> Bool {
   claim result == (@value() > 0)
@@ -68,9 +74,19 @@ pub fn Number.minus(self, other: Number) -> Number {
   Number { units: @units.sub(other.units) }
 }
 
+// Halves the number, and rounds that down to a multiple of `step`.
+pub fn Number.half_in_steps(self, step: Number) -> Number {
+  require step.is_positive()
+  claim 2 * result.value() <= @value() < 2 * (result.value() + step.value())
+  claim if @value() >= 0 { result.value() >= 0 }
+
+  division = @units.div_rem_floor(step.units.add(step.units)) else panic("the step isn't zero")
+  Number { units: step.units.mul(division.quotient) }
+}
+
 // Returns the nearest float.
 pub fn Number.float(self) -> F64 {
-  @units.divide_to_float(Number.whole(1).units) else panic("a number is far below 1e308")
+  @units.divide_to_float(Number.one().units) else panic("a number is far below 1e308")
 }
 
 // How many digits it takes after the point to write the number exactly.

@@ -27,6 +27,8 @@ expect exact("-0.0").text() == "0"
 expect exact("-0.05").text(min_places: 4) == "-0.0500"
 expect exact("1.2345").text(min_places: 2) == "1.2345"
 expect exact("1.5e3").text() == "1500"
+expect exact("0.7").half_in_steps(exact("0.1")) == exact("0.3")
+expect exact("1").half_in_steps(exact("0.25")) == exact("0.5")
 
 type Exponent = Int where -100 <= it <= 80
 

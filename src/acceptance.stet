@@ -1,0 +1,126 @@
+// Chooses a quantity's acceptance limits, by moving both tolerance limits inward by a guard band.
+import ./number { Number }
+import ./risk { Deviation }
+
+// Both ends are included.
+pub type Limits { pub readonly lower: Number, pub readonly upper: Number }
+  // **Ordered limits.** The lower limit never exceeds the upper.
+  claim @lower.value() <= @upper.value()
+
+pub fn Limits.has(self, reading: Number) -> Bool {
+  claim result == (@lower.value() <= reading.value() <= @upper.value())
+
+  @lower.is_at_most(reading) and reading.is_at_most(@upper)
+}
+
+fn Limits.width(self) -> Number { @upper.minus(@lower) }
+
+// What's known of a quantity before any reading is taken.
+pub type Quantity {
+  pub readonly tolerance: Limits,
+  pub readonly resolution: Number,  // the smallest step between two readings
+  pub readonly spread: Deviation,
+  pub readonly uncertainty: Deviation,
+}
+  claim @resolution.value() > 0
+
+pub table QuantityError | message: Str {
+  empty_tolerance       | "lower has to be below upper"
+  no_resolution         | "resolution has to be above 0"
+}
+
+pub fn Quantity.new(
+  lower: Number,
+  upper: Number,
+  resolution: Number,
+  spread: Deviation,
+  uncertainty: Deviation,
+) -> Quantity {
+  claim succeeds == (lower.value() < upper.value() and resolution.value() > 0)
+  claim if succeeds {
+    result.tolerance.lower == lower and result.tolerance.upper == upper
+  }
+
+  if upper.is_at_most(lower) { fail QuantityError.empty_tolerance }
+  if not resolution.is_positive() { fail QuantityError.no_resolution }
+  Quantity { tolerance: Limits { lower, upper }, resolution, spread, uncertainty }
+}
+
+pub data Choice { guard_band: Number, limits: Limits, risk: Number }
+
+// `unable` holds the false-accept probability at the narrowest limits.
+pub type Acceptance = met(Choice) | unable(Number)
+
+// Finds the smallest guard band, in steps of the resolution, that meets the target.
+pub fn Quantity.acceptance(self, target: Number) -> Acceptance {
+  // **Within tolerance.** Acceptance limits never reach beyond the tolerance limits.
+  claim if result is :met(choice) {
+    @tolerance.lower.value() <= choice.limits.lower.value()
+      and choice.limits.upper.value() <= @tolerance.upper.value()
+  }
+
+  // **Target met.** The risk is that of the chosen limits, and is at most the target.
+  claim if result is :met(choice) {
+    choice.limits.lower.value() == @tolerance.lower.value() + choice.guard_band.value()
+      and choice.limits.upper.value() == @tolerance.upper.value() - choice.guard_band.value()
+      and choice.risk == @risk_with(choice.guard_band)
+      and choice.risk.value() <= target.value()
+  }
+
+  // **No needless narrowing.** One step less would miss the target.
+  claim if result is :met(choice) and choice.guard_band.value() > 0 {
+    @risk_with(choice.guard_band.minus(@resolution)).value() > target.value()
+  }
+
+  // **No giving up early.** It's unable only if the narrowest limits miss the target.
+  claim if result is :unable(least_risk) {
+    least_risk == @risk_with(@largest_guard_band()) and least_risk.value() > target.value()
+  }
+
+  var too_little = Number.zero(), enough = @largest_guard_band()
+  if @risk_with(too_little).is_at_most(target) { return :met(@choice_with(too_little)) }
+  least_risk = @risk_with(enough)
+  if not least_risk.is_at_most(target) { return :unable(least_risk) }
+
+  // The risk falls as the guard band grows, so bisect until the two ends are one step apart.
+  while enough.minus(@resolution) != too_little {
+    invariant 0 <= too_little.value() <= enough.value()
+    invariant 2 * enough.value() <= @tolerance.upper.value() - @tolerance.lower.value()
+    invariant @risk_with(too_little).value() > target.value()
+    invariant @risk_with(enough).value() <= target.value()
+
+    middle = too_little.plus(enough.minus(too_little).half_in_steps(@resolution))
+    if @risk_with(middle).is_at_most(target) { enough = middle } else { too_little = middle }
+  }
+
+  :met(@choice_with(enough))
+}
+
+fn Quantity.largest_guard_band(self) -> Number {
+  // The limits don't cross, and with one more step they would.
+  spec width = @tolerance.upper.value() - @tolerance.lower.value()
+  claim 0 <= 2 * result.value() <= width < 2 * (result.value() + @resolution.value())
+
+  @tolerance.width().half_in_steps(@resolution)
+}
+
+fn Quantity.choice_with(self, guard_band: Number) -> Choice {
+  proved require 2 * guard_band.value() <= @tolerance.upper.value() - @tolerance.lower.value()
+
+  (lower, upper) = (@tolerance.lower.plus(guard_band), @tolerance.upper.minus(guard_band))
+  Choice { guard_band, limits: Limits { lower, upper }, risk: @risk_with(guard_band) }
+}
+
+// A station rounds to its resolution, so a reading that's on a limit may have been measured half a
+// step beyond it. The window is therefore a step wider than the limits.
+fn Quantity.risk_with(self, guard_band: Number) -> Number {
+  tolerance = @tolerance.width()
+  narrowing = guard_band.plus(guard_band).minus(@resolution)
+  risk.upper_bound(risk.Setup {
+    tolerance: tolerance.float(),
+    guard_band: narrowing.float() / 2.0,
+    window: tolerance.minus(narrowing).float(),
+    spread: @spread,
+    uncertainty: @uncertainty,
+  })
+}
