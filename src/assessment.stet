@@ -1,0 +1,81 @@
+// Gives a verdict to each reading, each quantity and the instrument.
+import ./acceptance { Acceptance, Quantity }
+import ./number { Number }
+
+pub table Verdict | word: Str {
+  passed          | "pass"
+  indeterminate   | "indeterminate"
+  failed          | "fail"
+}
+
+pub type Reading { pub readonly text: Text, pub readonly number: Number }
+  // The text that a draft shows is the number that was judged.
+  claim Number.read(@text) == some(@number)
+
+pub fn Reading.read(text: Str) -> Reading? { Reading { text, number: try Number.read(text) } }
+
+// One quantity of an instrument, with the readings that the station took.
+pub data Measurement { name: Text, unit: Text, quantity: Quantity, readings: List<Reading> }
+
+pub type Assessment {
+  pub readonly measurement: Measurement,
+  pub readonly target: Number,
+  pub readonly acceptance: Acceptance,
+}
+  claim @acceptance == @measurement.quantity.acceptance(@target)
+  claim if @acceptance is :met(choice) {
+    @measurement.quantity.tolerance.lower.value() <= choice.limits.lower.value()
+      and choice.limits.upper.value() <= @measurement.quantity.tolerance.upper.value()
+      and choice.risk.value() <= @target.value()
+  }
+
+pub fn Assessment.new(take measurement: Measurement, target: Number) -> Assessment {
+  acceptance = measurement.quantity.acceptance(target)
+  Assessment { measurement, target, acceptance }
+}
+
+pub fn Assessment.verdict_of(self, reading: Reading) -> Verdict {
+  spec value = reading.number.value()
+  spec tolerance = @measurement.quantity.tolerance
+
+  // **Pass.** A reading passes exactly when there are acceptance limits, and it's inside them.
+  claim (result == :passed)
+    == (@acceptance is :met(choice)
+      and choice.limits.lower.value() <= value <= choice.limits.upper.value())
+
+  // **Fail.** A reading fails exactly when it's out of tolerance, so no such reading passes.
+  claim (result == :failed) == (value < tolerance.lower.value() or value > tolerance.upper.value())
+
+  // **No risky pass.** Nothing passes under limits that miss the target.
+  claim if result == :passed {
+    @acceptance is :met(choice) and choice.risk.value() <= @target.value()
+  }
+
+  if @acceptance is :met(choice) and choice.limits.has(reading.number) { return :passed }
+  if @measurement.quantity.tolerance.has(reading.number) { :indeterminate } else { :failed }
+}
+
+pub fn Assessment.verdict(self) -> Verdict {
+  spec readings = @measurement.readings
+  claim (result == :passed)
+    == (readings.size > 0 and every reading in readings { @verdict_of(reading) == :passed })
+  claim (result == :failed) == any reading in readings { @verdict_of(reading) == :failed }
+
+  worst(@measurement.readings.map(reading => @verdict_of(reading)))
+}
+
+pub fn instrument_verdict(assessments: [Assessment]) -> Verdict {
+  // **Whole instrument.** It passes only if each quantity does, and fails if any does.
+  claim (result == :passed)
+    == (assessments.size > 0
+      and every assessment in assessments { assessment.verdict() == :passed })
+  claim (result == :failed) == any assessment in assessments { assessment.verdict() == :failed }
+
+  worst(assessments.map(assessment => assessment.verdict()))
+}
+
+// What was never measured can't pass.
+fn worst(verdicts: [Verdict]) -> Verdict {
+  if verdicts.has(:failed) { return :failed }
+  if verdicts.is_empty() or verdicts.has(:indeterminate) { :indeterminate } else { :passed }
+}
