@@ -1,0 +1,121 @@
+"""Reads the export folders that test stations leave behind.
+
+It needs only Python's own library. README.md describes the files. Limits and readings are kept as
+the text that the station wrote, since a float would round them.
+"""
+import csv
+import io
+import math
+import os
+import re
+import stat
+from collections import namedtuple
+
+Export = namedtuple("Export", "model serial date quantities")
+Quantity = namedtuple("Quantity", "line name unit lower upper resolution uncertainty spread readings")
+Reading = namedtuple("Reading", "line text")
+
+INSTRUMENT_COLUMNS = ["model", "serial", "date"]
+QUANTITY_COLUMNS = ["quantity", "unit", "lower", "upper", "resolution", "standard_uncertainty", "spread"]
+READING_COLUMNS = ["quantity", "reading"]
+
+# float() also takes underscores, "nan" and other scripts' digits.
+DECIMAL = re.compile(r"[+-]?([0-9]+(\.[0-9]*)?|\.[0-9]+)([eE][+-]?[0-9]+)?")
+
+
+class BenchError(Exception):
+    """Something is wrong with a file or a folder. The message is for the lab's staff."""
+
+
+def list_exports(folder):
+    """Returns the names of the exports in a folder, in order, leaving out hidden ones.
+
+    Whatever isn't a plain file is listed, so that a broken link is reported and not overlooked.
+    """
+    try:
+        with os.scandir(folder) as entries:
+            return sorted(entry.name for entry in entries if not entry.name.startswith(".") and not entry.is_file())
+    except OSError as error:
+        raise BenchError(error.strerror) from error
+
+
+def read_export(folder):
+    """Reads one instrument's export folder."""
+    instruments = [row for _, row in _read_rows(folder, "instrument.csv", INSTRUMENT_COLUMNS)]
+    if len(instruments) != 1:
+        raise BenchError("instrument.csv: expected exactly one instrument")
+
+    quantities = _read_quantities(folder)
+    for line, row in _read_rows(folder, "readings.csv", READING_COLUMNS):
+        if row["quantity"] not in quantities:
+            raise BenchError(f"readings.csv, line {line}: that quantity isn't in quantities.csv")
+        quantities[row["quantity"]].readings.append(Reading(line, row["reading"]))
+
+    return Export(quantities=list(quantities.values()), **instruments[0])
+
+
+def _read_quantities(folder):
+    quantities = {}
+    for line, row in _read_rows(folder, "quantities.csv", QUANTITY_COLUMNS):
+        place, name = f"quantities.csv, line {line}", row["quantity"]
+        if not name:
+            raise BenchError(f"{place}: the quantity has no name")
+        if name in quantities:
+            raise BenchError(f"{place}: that quantity is already on line {quantities[name].line}")
+
+        uncertainty = _deviation(place, row, "standard_uncertainty")
+        spread = _deviation(place, row, "spread")
+        quantities[name] = Quantity(
+            line, name, row["unit"], row["lower"], row["upper"], row["resolution"], uncertainty, spread, []
+        )
+
+    if not quantities:
+        raise BenchError("quantities.csv: there are no quantities")
+    return quantities
+
+
+def _deviation(place, row, column):
+    text = row[column]
+    if not DECIMAL.fullmatch(text) or not 0 < float(text) < math.inf:
+        raise BenchError(f"{place}: {column} has to be a positive, finite number")
+    return float(text)
+
+
+def _read_rows(folder, name, columns):
+    """Yields each row's line number, and a dict of its trimmed cells in the given columns."""
+    reader = csv.reader(io.StringIO(_read_text(folder, name), newline=""), strict=True)
+    try:
+        header = [cell.strip() for cell in next(reader)]
+        for column in columns:
+            if header.count(column) != 1:
+                raise BenchError(f"{name}: expected exactly one column named {column}")
+        positions = {column: header.index(column) for column in columns}
+
+        for cells in reader:
+            if not any(cell.strip() for cell in cells):
+                continue
+            # An extra cell may be the rest of a number that was written with a decimal comma.
+            if len(cells) != len(header):
+                raise BenchError(f"{name}, line {reader.line_num}: expected {len(header)} cells, not {len(cells)}")
+            yield reader.line_num, {column: cells[at].strip() for column, at in positions.items()}
+    except csv.Error as error:
+        raise BenchError(f"{name}, line {reader.line_num}: {error}") from error
+
+
+def _read_text(folder, name):
+    path = os.path.join(folder, name)
+    try:
+        # Opening a named pipe would wait forever.
+        if not stat.S_ISREG(os.stat(path).st_mode):
+            raise BenchError(f"{name}: it isn't a plain file")
+        with open(path, encoding="utf-8-sig", newline="") as file:
+            text = file.read()
+    except OSError as error:
+        raise BenchError(f"{name}: {error.strerror}") from error
+    except UnicodeDecodeError as error:
+        raise BenchError(f"{name}: it isn't UTF-8") from error
+
+    # A station that stops partway through 10.009 leaves 10.00, which could pass.
+    if not text.endswith(("\n", "\r")):
+        raise BenchError(f"{name}: it doesn't end with a line break, so it may have been cut short")
+    return text

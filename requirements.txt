@@ -1,0 +1,2 @@
+# The Python code needs no packages.
+# files: legacy/benchcert.py

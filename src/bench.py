@@ -1,0 +1,31 @@
+"""The Python side of bench.stet, which adapts legacy/benchcert.py to the port's types."""
+import os
+from contextlib import contextmanager
+
+import benchcert
+from stet import Export, ExportedQuantity, ExportedReading, Problem
+
+
+@contextmanager
+def errors_as_problems():
+    try:
+        yield
+    except benchcert.BenchError as error:
+        raise Problem(str(error)) from error
+
+
+def list_exports(exports):
+    with errors_as_problems():
+        return [os.fsencode(name) for name in benchcert.list_exports(exports)]
+
+
+def read_export(exports, name):
+    with errors_as_problems():
+        export = benchcert.read_export(os.path.join(exports, os.fsdecode(name)))
+
+    return Export(export.model, export.serial, export.date, [convert_quantity(each) for each in export.quantities])
+
+
+def convert_quantity(quantity):
+    readings = [ExportedReading(reading.line, reading.text) for reading in quantity.readings]
+    return ExportedQuantity(**quantity._replace(readings=readings)._asdict())

@@ -1,0 +1,40 @@
+// The port to the lab's Python module, legacy/benchcert.py. bench.py answers it, in a sandbox that
+// holds only the folders that it's granted.
+import grants
+
+// One name in a folder. It's bytes, since a station may not write its names in UTF-8.
+pub type Name = List<u8> where not it.is_empty() and it[0] != '.' and not it.has('/')
+
+pub data Export { model: Text, serial: Text, date: Text, quantities: List<ExportedQuantity> }
+
+// The exact numbers cross as the text that the station wrote. `line` is for messages.
+pub data ExportedQuantity {
+  line: Int,
+  name: Text,
+  unit: Text,
+  lower: Text,
+  upper: Text,
+  resolution: Text,
+  uncertainty: F64,
+  spread: F64,
+  readings: List<ExportedReading>,
+}
+
+pub data ExportedReading { line: Int, text: Text }
+
+pub data Problem { message: Text }
+
+pub port Bench {
+  list_exports(exports: grants.Readable) reads exports within forever
+    -> ok(List<Name>) | failed(Problem)
+
+  read_export(exports: grants.Readable, name: Name) reads exports within forever
+    -> ok(Export) | failed(Problem)
+    guarded claim if result is :ok(found) {
+      every quantity in found.quantities {
+        is_positive_and_finite(quantity.uncertainty) and is_positive_and_finite(quantity.spread)
+      }
+    }
+}
+
+fn is_positive_and_finite(deviation: F64) -> Bool { deviation > 0.0 and deviation.is_finite() }

@@ -1,0 +1,69 @@
+// These tests call the real Python, in its sandbox.
+import grants
+import sim
+import tasks
+
+test "the export folders are listed in order" {
+  :ok(names) = Bench.list_exports(grants.readable("testdata/exports")) else panic("it's readable")
+  expect names.map(name => name.utf8_lossy()) == ["dmm-1042", "gauge-7", "resistor-88"]
+}
+
+fn resistor_export(uncertainty: F64 = 0.04, spread: F64 = 0.12) -> Export {
+  resistance = ExportedQuantity {
+    line: 2,
+    name: "Resistance",
+    unit: "ohm",
+    lower: "1499.8",
+    upper: "1500.2",
+    resolution: "0.001",
+    uncertainty,
+    spread,
+    readings: [ExportedReading { line: 2, text: "+1.500031E+03" }],
+  }
+
+  Export { model: "SR-1500 resistor", serial: "88", date: "2027-01-06", quantities: [resistance] }
+}
+
+fn read_named(name: Str) -> Bench.read_export {
+  Bench.read_export(grants.readable("testdata/exports"), copy name.bytes)
+}
+
+test "an export's numbers arrive as the station wrote them" {
+  expect read_named("resistor-88") == :ok(resistor_export())
+}
+
+test "a missing file is a problem that names it" {
+  expect read_named("none")
+    == :failed(Problem { message: "instrument.csv: No such file or directory" })
+}
+
+// Stands in for a Python module that has lost its own check.
+type CarelessBench { answer: Export }
+
+CarelessBench is Bench {
+  fn list_exports(self, _exports: grants.Readable) -> Bench.list_exports { :ok([]) }
+
+  fn read_export(self, _exports: grants.Readable, _name: Name) -> Bench.read_export { :ok(@answer) }
+}
+
+fn gets_past(answer: Export) -> Bool {
+  tasks.isolated(() => {
+    with Bench = CarelessBench { answer } { read_named("resistor-88") is :ok(_) }
+  }) catch tasks.StopReport(_) {
+    false
+  }
+}
+
+// A provider in Stet is stopped by the guard, where Python's answer would become :malformed.
+test "an uncertainty or a spread that isn't positive and finite doesn't get past the port" {
+  bad = each(0.0, -0.04, F64.infinity(), F64.nan())
+  expect gets_past(resistor_export())
+  sim.allow_panics(1)
+  expect not gets_past(each(resistor_export(bad), resistor_export(spread: bad)))
+}
+
+expect Name.of(copy "dmm 1.a".bytes) is not none
+
+test "a name can't lead out of its folder" {
+  expect Name.of(copy each("", ".", "..", "../a", "a/b", "/a").bytes) is none
+}

@@ -1,0 +1,3 @@
+quantity,reading
+100 kPa,100.21
+100 kPa,100.53

@@ -1,0 +1,2 @@
+quantity,reading
+Resistance,+1.500031E+03
