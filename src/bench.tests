@@ -2,26 +2,11 @@
 import grants
 import sim
 import tasks
+import ./helpers { resistor_export }
 
 test "the export folders are listed in order" {
   :ok(names) = Bench.list_exports(grants.readable("testdata/exports")) else panic("it's readable")
   expect names.map(name => name.utf8_lossy()) == ["dmm-1042", "gauge-7", "resistor-88"]
-}
-
-fn resistor_export(uncertainty: F64 = 0.04, spread: F64 = 0.12) -> Export {
-  resistance = ExportedQuantity {
-    line: 2,
-    name: "Resistance",
-    unit: "ohm",
-    lower: "1499.8",
-    upper: "1500.2",
-    resolution: "0.001",
-    uncertainty,
-    spread,
-    readings: [ExportedReading { line: 2, text: "+1.500031E+03" }],
-  }
-
-  Export { model: "SR-1500 resistor", serial: "88", date: "2027-01-06", quantities: [resistance] }
 }
 
 fn read_named(name: Str) -> Bench.read_export {

@@ -1,5 +1,6 @@
 import ./acceptance { Quantity }
 import ./assessment { Assessment, Measurement, Reading }
+import ./bench { Export, ExportedQuantity, ExportedReading }
 import ./number { Number }
 
 pub fn exact(text: Str) -> Number { Number.read(text) else panic("a test's number is valid") }
@@ -13,4 +14,21 @@ pub fn assessed(texts: [Str], target: Str) -> Assessment {
   readings = texts.map(text => Reading.read(text) else panic("a test's reading is valid"))
   measurement = Measurement { name: "R1", unit: "ohm", quantity: resistor(), readings }
   Assessment.new(measurement, exact(target))
+}
+
+// What testdata/exports/resistor-88 holds.
+pub fn resistor_export(uncertainty: F64 = 0.04, spread: F64 = 0.12) -> Export {
+  resistance = ExportedQuantity {
+    line: 2,
+    name: "Resistance",
+    unit: "ohm",
+    lower: "1499.8",
+    upper: "1500.2",
+    resolution: "0.001",
+    uncertainty,
+    spread,
+    readings: [ExportedReading { line: 2, text: "+1.500031E+03" }],
+  }
+
+  Export { model: "SR-1500 resistor", serial: "88", date: "2027-01-06", quantities: [resistance] }
 }
