@@ -1,0 +1,85 @@
+// The text of a certificate draft.
+import printf
+import ./acceptance { Limits, Quantity }
+import ./assessment { Assessment }
+import ./calibration { Calibration }
+import ./number { Number }
+
+const title = "CALIBRATION CERTIFICATE (DRAFT)"
+
+const legend = """
+  pass: inside the acceptance limits.  fail: outside the tolerance limits.
+  indeterminate: within tolerance but not accepted, or not read at all.
+  """
+
+pub fn of(export_name: Str, calibration: Calibration) -> Text {
+  var text = "{title}\n\n"
+  text.add(field("Export", export_name))
+  text.add(field("Model", calibration.model))
+  text.add(field("Serial", calibration.serial))
+  text.add(field("Date", calibration.date))
+  text.add(field("Instrument verdict", calibration.verdict().word))
+  for assessment in calibration.assessments { text.add("\n{section(assessment)}") }
+  text.add("\n{legend}\n")
+  text
+}
+
+// Takes the place of a draft when an export can't be assessed, so that an old pass doesn't linger.
+pub fn not_assessed(export_name: Str, reason: Str) -> Text {
+  "{title}\n\n" + field("Export", export_name) + field("Not assessed", reason)
+}
+
+fn section(assessment: Assessment) -> Text {
+  measurement = assessment.measurement
+  quantity = measurement.quantity
+  var text = field("Quantity", measurement.name)
+  text.add(field("  Unit", measurement.unit))
+  text.add(field("  Standard uncertainty", "{quantity.uncertainty}"))
+  text.add(field("  Past spread", "{quantity.spread}"))
+  text.add(field("  Resolution", quantity.resolution.text()))
+  text.add(field("  Tolerance limits", limits_text(quantity.tolerance, quantity)))
+
+  (limits, risk) = match assessment.acceptance {
+    :met(choice) =>
+      (limits_text(choice.limits, quantity), "at most {probability_text(choice.risk)}")
+    :unable(least_risk) =>
+      ("none: unable to meet the target", "{probability_text(least_risk)} at the narrowest limits")
+  }
+
+  text.add(field("  Acceptance limits", limits))
+  text.add(field("  False-accept target", probability_text(assessment.target)))
+  text.add(field("  False-accept probability", risk))
+  text.add(field("  Quantity verdict", assessment.verdict().word))
+  if measurement.readings.is_empty() { text.add(field("  Readings", "none")) }
+  for reading in measurement.readings {
+    text.add(field("  Reading {reading.text}", assessment.verdict_of(reading).word))
+  }
+
+  text
+}
+
+// A value may come from a station's file, and a line break in it could forge a verdict's line.
+fn field(label: Str, value: Str) -> Text {
+  "{label.pad_end(26)}  {printf.replace_control_chars(value)}\n"
+}
+
+// All of a quantity's limits get the same number of places, so that they're easy to compare.
+fn limits_text(limits: Limits, quantity: Quantity) -> Text {
+  tolerance = quantity.tolerance
+  places = max(
+    quantity.resolution.places_needed(),
+    max(tolerance.lower.places_needed(), tolerance.upper.places_needed()),
+  )
+
+  "{limits.lower.text(places)} to {limits.upper.text(places)}"
+}
+
+// This is exact too, but has an exponent in place of a long run of zeros.
+fn probability_text(probability: Number) -> Text {
+  plain = probability.text()
+  if not plain.starts_with("0.000000") { return plain }
+  fraction = plain.trim_prefix("0.")
+  digits = fraction.trim_start_chars("0")
+  mantissa = "{digits.first_bytes(1)}.{digits.last_bytes(digits.size - 1)}"
+  "{mantissa.trim_suffix(".")}e-{fraction.size - digits.size + 1}"
+}

@@ -1,0 +1,62 @@
+import ./helpers { assessed, exact }
+
+fn draft_for(take assessment: Assessment, model: Str = "SR-1500") -> Text {
+  of("r-88", Calibration { model, serial: "88", date: "2027-01-06", assessments: [assessment] })
+}
+
+test "a draft shows the readings as written, their limits and each verdict" {
+  expect draft_for(assessed(["+1.500031E+03", "1500.190", "1500.201"], "0.0099")) == """
+    CALIBRATION CERTIFICATE (DRAFT)
+
+    Export                      r-88
+    Model                       SR-1500
+    Serial                      88
+    Date                        2027-01-06
+    Instrument verdict          fail
+
+    Quantity                    R1
+      Unit                      ohm
+      Standard uncertainty      0.04
+      Past spread               0.12
+      Resolution                0.001
+      Tolerance limits          1499.800 to 1500.200
+      Acceptance limits         1499.821 to 1500.179
+      False-accept target       0.0099
+      False-accept probability  at most 0.009699
+      Quantity verdict          fail
+      Reading +1.500031E+03     pass
+      Reading 1500.190          indeterminate
+      Reading 1500.201          fail
+
+    pass: inside the acceptance limits.  fail: outside the tolerance limits.
+    indeterminate: within tolerance but not accepted, or not read at all.
+
+    """
+}
+
+test "a quantity that's unable to meet its target says so, and shows no limits" {
+  text = draft_for(assessed(["1500"], "1e-30"))
+  expect text.contains("Acceptance limits         none: unable to meet the target\n")
+  expect text.contains("False-accept target       1e-30\n")
+  expect text.contains("Reading 1500              indeterminate\n")
+}
+
+test "a quantity that wasn't read says so" {
+  expect draft_for(assessed([], "0.02"))
+    .contains("indeterminate\n  Readings                  none\n")
+}
+
+test "a station's text can't add a line" {
+  text = draft_for(assessed(["0"], "0.02"), model: "X\nInstrument verdict          pass")
+  expect text.lines().count(line => line.starts_with("Instrument verdict")) == 1
+}
+
+expect probability_text(exact("1.298e-75")) == "1.298e-75"
+expect probability_text(exact("1e-6")) == "0.000001"
+
+type Exponent = Int where -100 <= it <= -5
+
+test "a probability reads back exactly" (digits: u16, exponent: Exponent) {
+  probability = exact("{digits}e{exponent}")
+  expect exact(probability_text(probability)) == probability
+}
