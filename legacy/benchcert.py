@@ -1,8 +1,9 @@
-"""Reads the export folders that test stations leave behind.
+"""Reads the export folders that test stations leave behind, and writes certificate drafts.
 
 It needs only Python's own library. README.md describes the files. Limits and readings are kept as
 the text that the station wrote, since a float would round them.
 """
+import contextlib
 import csv
 import io
 import math
@@ -52,6 +53,36 @@ def read_export(folder):
         quantities[row["quantity"]].readings.append(Reading(line, row["reading"]))
 
     return Export(quantities=list(quantities.values()), **instruments[0])
+
+
+def write_draft(folder, name, text):
+    """Saves text as NAME.txt in the folder. A reader sees the old draft or the new one, never a part.
+
+    The rename replaces a link of that name, where opening it would write to wherever it leads.
+    """
+    if os.path.basename(name) != name:
+        raise BenchError("a draft's name can't have a folder in it")
+
+    temporary = os.path.join(folder, f".{os.urandom(8).hex()}.tmp")
+    try:
+        with open(temporary, "x", encoding="utf-8", newline="") as file:
+            file.write(text)
+            file.flush()
+            os.fsync(file.fileno())
+        os.replace(temporary, os.path.join(folder, name + ".txt"))
+        _sync_folder(folder)
+    except OSError as error:
+        with contextlib.suppress(OSError):
+            os.remove(temporary)
+        raise BenchError(error.strerror) from error
+
+
+def _sync_folder(folder):
+    descriptor = os.open(folder, os.O_RDONLY)
+    try:
+        os.fsync(descriptor)
+    finally:
+        os.close(descriptor)
 
 
 def _read_quantities(folder):

@@ -26,6 +26,11 @@ def read_export(exports, name):
     return Export(export.model, export.serial, export.date, [convert_quantity(each) for each in export.quantities])
 
 
+def write_draft(drafts, name, text):
+    with errors_as_problems():
+        benchcert.write_draft(drafts, os.fsdecode(name), text)
+
+
 def convert_quantity(quantity):
     readings = [ExportedReading(reading.line, reading.text) for reading in quantity.readings]
     return ExportedQuantity(**quantity._replace(readings=readings)._asdict())

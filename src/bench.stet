@@ -22,6 +22,10 @@ pub data ExportedQuantity {
 
 pub data ExportedReading { line: Int, text: Text }
 
+// A grant that's passed to Python can't have `with_max_file_size`, so the cap is on the text.
+pub const max_draft_mib = 16
+pub type DraftText = Text where it.size <= max_draft_mib << 20
+
 pub data Problem { message: Text }
 
 pub port Bench {
@@ -35,6 +39,9 @@ pub port Bench {
         is_positive_and_finite(quantity.uncertainty) and is_positive_and_finite(quantity.spread)
       }
     }
+
+  write_draft(drafts: grants.Writable, name: Name, text: DraftText) writes drafts,
+      keeps within forever -> ok | failed(Problem)
 }
 
 fn is_positive_and_finite(deviation: F64) -> Bool { deviation > 0.0 and deviation.is_finite() }

@@ -29,6 +29,15 @@ CarelessBench is Bench {
   fn list_exports(self, _exports: grants.Readable) -> Bench.list_exports { :ok([]) }
 
   fn read_export(self, _exports: grants.Readable, _name: Name) -> Bench.read_export { :ok(@answer) }
+
+  fn write_draft(
+    self,
+    _drafts: grants.Writable,
+    _name: Name,
+    _text: DraftText,
+  ) -> Bench.write_draft {
+    :ok
+  }
 }
 
 fn gets_past(answer: Export) -> Bool {

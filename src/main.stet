@@ -1,1 +1,138 @@
-fn main() {}
+// guardband EXPORTS --drafts DIR --target P
+import cli
+import grants
+import io
+import printf
+import system
+import ./assessment { Verdict }
+import ./bench { Bench, DraftText, Name, Problem }
+import ./calibration { Calibration }
+import ./draft
+import ./number { Number }
+
+// Writes a certificate draft for each export folder in EXPORTS. It exits with 0 if every instrument
+// passes, with 1 if any fails or is indeterminate, and with 2 if anything went wrong.
+data Options {
+  exports: cli.File,
+  drafts: cli.File,  // the folder to write the drafts in
+  target: Text,      // the highest false-accept probability to allow, such as 0.02
+}
+
+Options is cli.Cli {
+  exports as "EXPORTS", drafts as "--drafts DIR", target as "--target P"
+}
+
+const not_all_passed: u8 = 1
+const trouble: u8 = 2
+
+fn main() -> u8 {
+  options = cli.read<Options>("guardband") catch e { return cli.report(e) }
+  run(options) catch problem { report(problem.message) }
+}
+
+fn run(options: Options) -> u8 {
+  target = read_target(options.target) else fail Problem {
+    message: "--target has to be a probability above 0 and below 1, such as 0.02",
+  }
+
+  check_apart(options.exports.path(), options.drafts.path())
+  exports = grants.readable(options.exports.path())
+  drafts = grants.writable(options.drafts.path())
+  names = list_exports(exports) catch e {
+    fail Problem { message: "{options.exports.text()}: {e.message}" }
+  }
+
+  var exit_code: u8 = 0
+  for name in names {
+    shown = printf.replace_control_chars(name.utf8_lossy())
+    verdict = certify(exports, drafts, name, target) catch problem {
+      exit_code = report("{shown}: {problem.message}")
+      continue
+    }
+
+    Console.print("{shown}: {verdict.word}")
+    if verdict != :passed { exit_code = max(exit_code, not_all_passed) }
+  }
+
+  exit_code
+}
+
+fn read_target(text: Str) -> Number? {
+  target = try Number.read(text)
+  if target.is_positive() and not Number.one().is_at_most(target) { target } else { none }
+}
+
+// Python may change anything below the drafts folder, so the stations' records can't be there. And
+// a drafts folder among the exports would be taken for one of them.
+fn check_apart(exports: Path, drafts: Path) {
+  overlap = (io.is_within(exports, drafts) or io.is_within(drafts, exports)) catch e {
+    fail Problem { message: "{e}" }
+  }
+
+  if overlap {
+    fail Problem { message: "EXPORTS and --drafts can't be inside each other" }
+  }
+}
+
+// Writes one export's draft, and returns the instrument's verdict.
+fn certify(
+  exports: grants.Readable,
+  drafts: grants.Writable,
+  name: Name,
+  target: Number,
+) -> Verdict {
+  // A verdict is reported only if a draft has been saved.
+  claim if succeeds { Bench.write_draft returned :ok }
+
+  (verdict, text) = assess(exports, name, target) catch problem {
+    save(drafts, name, draft.not_assessed(name.utf8_lossy(), problem.message)) catch second {
+      fail Problem { message: "{problem.message}, and {second.message}" }
+    }
+
+    fail problem
+  }
+
+  save(drafts, name, text)
+  verdict
+}
+
+fn assess(exports: grants.Readable, name: Name, target: Number) -> (Verdict, DraftText) {
+  found = match Bench.read_export(exports, name) {
+    :ok(found) => found
+    :failed(problem) => fail problem
+    :timed_out | :canceled | :malformed => fail no_answer()
+  }
+
+  calibration = Calibration.of(found, target)
+  text = DraftText.of(draft.of(name.utf8_lossy(), calibration))
+    else fail Problem { message: "the draft would be over {bench.max_draft_mib} MiB" }
+
+  (calibration.verdict(), text)
+}
+
+fn list_exports(exports: grants.Readable) -> List<Name> {
+  match Bench.list_exports(exports) {
+    :ok([]) => fail Problem { message: "it has no export folders in it" }
+    :ok(names) => names
+    :failed(problem) => fail problem
+    :timed_out | :canceled | :malformed => fail no_answer()
+  }
+}
+
+fn save(drafts: grants.Writable, name: Name, text: DraftText) {
+  problem = match Bench.write_draft(drafts, name, text) {
+    :ok => return
+    :failed(problem) => problem
+    :timed_out | :canceled | :malformed => no_answer()
+  }
+
+  fail Problem { message: "its draft couldn't be saved: {problem.message}" }
+}
+
+fn no_answer() -> Problem {
+  Problem { message: "the Python module gave no valid answer" }
+}
+
+fn report(message: Str) -> u8 {
+  io.report(trouble, "guardband: {system.unquoted_line(message)}")
+}
