@@ -1,0 +1,59 @@
+#!/usr/bin/env python3
+"""Untidy exports are read, and damaged ones are reported without spoiling the rest."""
+import os
+from pathlib import Path
+
+from lab import INSTRUMENT, QUANTITIES, QUANTITY_HEADER, READING_HEADER, expect_equal, make_export, run
+
+# A byte-order mark, CR LF, spaces, quotes, blank rows and extra columns in another order are fine.
+make_export("untidy/a", readings='\ufefftime, reading ,quantity\r\n\r\n9:00, 1500.031 ,"R"\r\n,,\r\n')
+make_export(os.fsdecode(b"untidy/caf\xe9"))
+make_export("untidy/.hidden", readings="")
+Path("untidy/notes.txt").write_text("not an export")
+expect_equal(run("untidy", "untidy-drafts"), (0, "a: pass\ncaf\ufffd: pass\n", ""))
+expect_equal(sorted(os.listdir(b"untidy-drafts")), [b"a.txt", b"caf\xe9.txt"])
+
+CUT_SHORT = "it doesn't end with a line break, so it may have been cut short"
+NOT_A_NUMBER = "has to be a decimal number, with at most 100 digits on each side of the point"
+
+DAMAGE = [
+    ("instrument", INSTRUMENT + "B,2,today\n", ": expected exactly one instrument"),
+    ("instrument", b"model,serial,date\n\xb5,1,today\n", ": it isn't UTF-8"),
+    ("quantities", QUANTITY_HEADER, ": there are no quantities"),
+    ("quantities", QUANTITIES + "R,ohm,0,9999,1,1,1\n", ", line 3: that quantity is already on line 2"),
+    ("quantities", QUANTITIES + ",ohm,0,9999,1,1,1\n", ", line 3: the quantity has no name"),
+    ("quantities", QUANTITIES.replace("1499.8", "1600"), ", line 2: lower has to be below upper"),
+    ("quantities", QUANTITIES.replace("standard_", ""), ": expected exactly one column named standard_uncertainty"),
+    ("quantities", QUANTITIES.replace("0.12", "0"), ", line 2: spread has to be a positive, finite number"),
+    *[
+        ("quantities", QUANTITIES.replace("0.04", bad), ", line 2: standard_uncertainty has to be a positive, finite number")
+        for bad in ["", "0", "-0.04", "nan", "inf", "1e999", "1e-999", "0_04"]
+    ],
+    ("readings", "", f": {CUT_SHORT}"),
+    ("readings", READING_HEADER + "R,1500.", f": {CUT_SHORT}"),
+    ("readings", READING_HEADER + "R,1500,9\n", ", line 2: expected 2 cells, not 3"),
+    ("readings", READING_HEADER + 'R,"1500\n', ", line 2: unexpected end of data"),
+    ("readings", READING_HEADER + "R,1500\nr,1600\n", ", line 3: that quantity isn't in quantities.csv"),
+    ("readings", READING_HEADER + "R,1500\nR,OVLD\n", f", line 3: reading {NOT_A_NUMBER}"),
+    ("readings", READING_HEADER + "R,\n", f", line 2: reading {NOT_A_NUMBER}"),
+    ("readings", "quantity,reading,reading\nR,1500,1600\n", ": expected exactly one column named reading"),
+]
+
+# Each export passes first, to show that its old draft doesn't outlive the damage.
+names = [f"{number:02}" for number in range(len(DAMAGE))]
+for name in [*names, "sound"]:
+    make_export(f"damaged/{name}")
+expect_equal(run("damaged", "drafts")[0], 0)
+
+for name, (file, contents, _) in zip(names, DAMAGE):
+    make_export(f"damaged/{name}", **{file: contents})
+code, output, errors = run("damaged", "drafts")
+expect_equal((code, output), (2, "sound: pass\n"))
+for name, (file, _, message), error in zip(names, DAMAGE, errors.splitlines(), strict=True):
+    expect_equal(error, f"guardband: {name}: {file}.csv{message}")
+    expect_equal(Path(f"drafts/{name}.txt").read_text().splitlines()[3:], [f"{'Not assessed':28}{file}.csv{message}"])
+
+make_export("pipe/a")
+os.remove("pipe/a/readings.csv")
+os.mkfifo("pipe/a/readings.csv")
+expect_equal(run("pipe", "drafts"), (2, "", "guardband: a: readings.csv: it isn't a plain file\n"))

@@ -1,0 +1,54 @@
+#!/usr/bin/env python3
+"""Python reads only the exports, writes only in the drafts folder, and leaves no draft half written."""
+import os
+from concurrent.futures import ThreadPoolExecutor
+from pathlib import Path
+
+from lab import READING_HEADER, expect_equal, make_export, run
+
+
+def contents(folder):
+    return {path.relative_to(folder): path.read_bytes() for path in Path(folder).rglob("*") if path.is_file()}
+
+
+# Links that were planted under the drafts' names are replaced, and not written through.
+make_export("lab/exports/hard")
+make_export("lab/exports/soft")
+Path("lab/signed.txt").write_text("a signed certificate")
+os.mkdir("drafts")
+os.link("lab/signed.txt", "drafts/hard.txt")
+os.symlink("../lab/signed.txt", "drafts/soft.txt")
+before = contents("lab")
+expect_equal(run("lab/exports", "drafts"), (0, "hard: pass\nsoft: pass\n", ""))
+expect_equal(contents("lab"), before)
+expect_equal(sorted(os.listdir(".")), ["drafts", "lab"])
+
+# The two folders can't overlap, however they're spelled.
+os.symlink("lab", "alias")
+for drafts in ["lab", "alias", "lab/exports", "alias/exports/soft"]:
+    expect_equal(run("lab/exports", drafts), (2, "", "guardband: EXPORTS and --drafts can't be inside each other\n"))
+expect_equal(contents("lab"), before)
+
+# The module follows links like any Python code, so it's the sandbox that stops this one.
+os.mkdir("linked")
+os.symlink("../lab/exports/soft", "linked/a")
+expect_equal(run("linked", "drafts"), (2, "", "guardband: a: instrument.csv: Permission denied\n"))
+
+# A draft that can't be saved is reported, with no verdict and no temporary file.
+os.makedirs("blocked/hard.txt")
+expect_equal(
+    run("lab/exports", "blocked"),
+    (2, "soft: pass\n", "guardband: hard: its draft couldn't be saved: Is a directory\n"),
+)
+expect_equal(sorted(os.listdir("blocked")), ["hard.txt", "soft.txt"])
+
+# When runs share a drafts folder, each draft is wholly one run's.
+for number in range(10):
+    make_export(f"busy/{number}", readings=READING_HEADER + "R,1500.19\n" * 1000)
+targets = ["0.02", "0.01", "0.001", "1e-30"]
+alone = [run("busy", f"alone-{target}", target) for target in targets]
+with ThreadPoolExecutor(len(targets)) as pool:
+    expect_equal(list(pool.map(lambda target: run("busy", "shared", target), targets)), alone)
+expect_equal(len(contents("shared")), 10)
+for name, text in contents("shared").items():
+    assert any(text == Path(f"alone-{target}", name).read_bytes() for target in targets), name

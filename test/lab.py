@@ -1,0 +1,28 @@
+"""Helpers for the scripts that make export folders and run the built program on them."""
+import os
+import subprocess
+from pathlib import Path
+
+INSTRUMENT = "model,serial,date\nSR-1500,88,2027-01-06\n"
+QUANTITY_HEADER = "quantity,unit,lower,upper,resolution,standard_uncertainty,spread\n"
+QUANTITIES = QUANTITY_HEADER + "R,ohm,1499.8,1500.2,0.001,0.04,0.12\n"
+READING_HEADER = "quantity,reading\n"
+READINGS = READING_HEADER + "R,1500.031\n"
+
+
+def make_export(folder, instrument=INSTRUMENT, quantities=QUANTITIES, readings=READINGS):
+    """Makes an export that passes, unless it's given other contents for a file."""
+    Path(folder).mkdir(parents=True, exist_ok=True)
+    for name, contents in [("instrument", instrument), ("quantities", quantities), ("readings", readings)]:
+        Path(folder, f"{name}.csv").write_bytes(contents if isinstance(contents, bytes) else contents.encode())
+
+
+def run(exports, drafts, target="0.02"):
+    """Returns the exit code, the output and the errors."""
+    command = [os.environ["PROGRAM"], exports, "--drafts", drafts, "--target", target]
+    done = subprocess.run(command, capture_output=True, encoding="utf-8", timeout=300)
+    return done.returncode, done.stdout, done.stderr
+
+
+def expect_equal(actual, expected):
+    assert actual == expected, f"expected {expected!r}, but got {actual!r}"

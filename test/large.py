@@ -1,0 +1,26 @@
+#!/usr/bin/env python3
+"""Runs the largest draft that the cap allows, one that's just over it, and many quantities."""
+import os
+from pathlib import Path
+
+from lab import QUANTITY_HEADER, READING_HEADER, expect_equal, make_export, run
+
+CAP = 16 << 20
+LINE_SIZE = len(f"{'':28}pass\n")
+
+make_export("exports/a")
+expect_equal(run("exports", "drafts")[0], 0)
+most_readings = 1 + (CAP - os.path.getsize("drafts/a.txt")) // LINE_SIZE
+
+make_export("exports/a", readings=READING_HEADER + "R,1500.031\n" * most_readings)
+make_export("exports/b", readings=READING_HEADER + "R,1500.031\n" * (most_readings + 1))
+expect_equal(run("exports", "drafts"), (2, "a: pass\n", "guardband: b: the draft would be over 16 MiB\n"))
+assert CAP - LINE_SIZE < os.path.getsize("drafts/a.txt") <= CAP
+assert "Not assessed" in Path("drafts/b.txt").read_text()
+
+make_export(
+    "many/a",
+    quantities=QUANTITY_HEADER + "".join(f"Q{number},V,-1,1,1e-6,0.25,0.7\n" for number in range(2000)),
+    readings=READING_HEADER + "".join(f"Q{number},0.1\n" for number in range(2000)),
+)
+expect_equal(run("many", "drafts"), (0, "a: pass\n", ""))
