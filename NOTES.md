@@ -14,3 +14,14 @@
 4. Readings are parsed exactly from their decimal text, and are never rounded toward passing.
 5. An instrument passes only when every quantity has been read, and every reading passes.
 6. Drafts are written only into the folder that the module was handed.
+
+## Other rules
+- Limits include their ends. The guard band is the same on both sides, and is a whole number of steps of the resolution.
+- A reading on a limit may have been rounded from half a step beyond it, and the probability counts that.
+- The probability is rounded up to four significant digits, and to at least 1e-100, before it's compared with the target. A target is above 0 and below 1.
+- Each reading is judged by itself, and never averaged. A quantity or an instrument has the worst verdict of its parts. A quantity with no readings is indeterminate.
+- Numbers have a decimal point and may have an exponent. One that's written with more than 100 digits on either side of the point, counting the exponent, is refused. An uncertainty or a spread is from 1e-100 to 1e100, and a tolerance's lower limit is below its upper.
+- Cells are trimmed, and blank rows and other columns are ignored. So are plain files and hidden folders among the exports.
+- An export is refused whole for any bad number, repeated or unknown quantity, or row with the wrong number of cells. It's also refused if a file doesn't end with a line break, since a reading may have been cut short, or if a link leads out of the exports.
+- The draft for the export NAME is NAME.txt, and each run replaces it whole. A refused export, or one whose draft would be over 16 MiB, gets a draft that gives the reason and no verdict. The other exports go ahead. A draft whose export is gone is left alone.
+- The exports and the drafts folder can't be inside each other. A missing drafts folder is created as the program starts, even if the run is then refused.

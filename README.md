@@ -1,3 +1,57 @@
 # guardband
 
-Sets acceptance limits from a false-accept target, and drafts calibration certificates.
+A reading just inside a tolerance can still come from an instrument that's really out of it. This command narrows each quantity's acceptance limits until the population's false-accept probability is at most your target, and drafts a certificate for each instrument. A Python module, legacy/benchcert.py, reads the stations' export folders and writes the drafts.
+
+## Running it
+Build it with `stet build`, which needs Python 3.11 or later and a C compiler. Keep the folder tmp/main.foreign beside the program.
+
+    $ tmp/main testdata/exports --drafts tmp/drafts --target 0.02
+    dmm-1042: indeterminate
+    gauge-7: fail
+    resistor-88: pass
+
+It exits with 0 if every instrument passes, with 1 if any fails or is indeterminate, and with 2 if anything went wrong. Here's part of tmp/drafts/dmm-1042.txt:
+
+    Quantity                    DC 10 V
+      Unit                      V
+      Standard uncertainty      0.0012
+      Past spread               0.004
+      Resolution                0.0001
+      Tolerance limits          9.9950 to 10.0050
+      Acceptance limits         9.9956 to 10.0044
+      False-accept target       0.02
+      False-accept probability  at most 0.01885
+      Quantity verdict          indeterminate
+      Reading 10.0012           pass
+      Reading 10.0049           indeterminate
+
+A reading is **pass** inside the acceptance limits, **fail** outside the tolerance, and otherwise **indeterminate**. If even the narrowest limits miss the target, the draft says that the quantity is unable to meet it, and none of its readings pass.
+
+The probability is the chance that a unit is both out of tolerance and passed, for a normal population that's centered in the tolerance. NOTES.md lists these assumptions.
+
+## The exports
+Each folder inside the one that you name is one instrument's export. It has three CSV files in UTF-8, each with a header row. testdata/exports has samples.
+
+| File | Columns | Rows |
+|-|-|-|
+| instrument.csv | `model`, `serial`, `date` | one |
+| quantities.csv | `quantity`, `unit`, `lower`, `upper`, `resolution`, `standard_uncertainty`, `spread` | one for each quantity |
+| readings.csv | `quantity`, `reading` | one for each reading |
+
+`lower` and `upper` are the tolerance limits, and `resolution` is the smallest step between two readings. `standard_uncertainty` is for k = 1, and `spread` is the standard deviation seen in past calibrations. All are in the quantity's unit.
+
+## How far it's checked
+**Proved**
+- Acceptance limits lie within the tolerance limits, and the lower never exceeds the upper.
+- The computed false-accept probability at the chosen limits is at most the target, and if they were narrowed, one step wider would miss it. A quantity is unable only if its narrowest limits miss it. That the computed figure is the true probability, rounded up, is only tested.
+- A reading passes exactly when it's inside its acceptance limits, and fails exactly when it's out of tolerance. An instrument passes exactly when it has quantities, each has a reading, and every reading passes.
+- A number that's read has exactly the value of its sign, digits and exponent, and is compared exactly. Splitting the text into those parts, and accepting every valid number, are only tested.
+
+**Checked as it runs**
+- The kernel's sandbox lets Python write only in the drafts folder.
+- The uncertainties and spreads that Python returns are positive and finite. The module refuses other exports itself, so the program stops if one gets through.
+- A draft over 16 MiB isn't handed to Python.
+
+**Only tested**
+- The probability, against high-precision values, two other ways of integrating and a simulated lab.
+- The Python module, putting each column in its place, the text of the drafts, and the command's output and exit codes.

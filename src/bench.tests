@@ -48,7 +48,7 @@ fn gets_past(answer: Export) -> Bool {
   }
 }
 
-// A provider in Stet is stopped by the guard, where Python's answer would become :malformed.
+// The guard panics, since the module is meant to have refused such an export itself.
 test "an uncertainty or a spread that isn't positive and finite doesn't get past the port" {
   bad = each(0.0, -0.04, F64.infinity(), F64.nan())
   expect gets_past(resistor_export())
