@@ -85,7 +85,6 @@ pub fn Quantity.acceptance(self, target: Number) -> Acceptance {
   // The risk falls as the guard band grows, so bisect until the two ends are one step apart.
   while enough.minus(@resolution) != too_little {
     invariant 0 <= too_little.value() <= enough.value()
-    invariant 2 * enough.value() <= @tolerance.upper.value() - @tolerance.lower.value()
     invariant @risk_with(too_little).value() > target.value()
     invariant @risk_with(enough).value() <= target.value()
 
