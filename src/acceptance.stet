@@ -38,7 +38,11 @@ pub fn Quantity.new(
 ) -> Quantity {
   claim succeeds == (lower.value() < upper.value() and resolution.value() > 0)
   claim if succeeds {
-    result.tolerance.lower == lower and result.tolerance.upper == upper
+    result.tolerance.lower == lower
+      and result.tolerance.upper == upper
+      and result.resolution == resolution
+      and result.spread == spread
+      and result.uncertainty == uncertainty
   }
 
   if upper.is_at_most(lower) { fail QuantityError.empty_tolerance }

@@ -12,7 +12,12 @@ pub type Reading { pub readonly text: Text, pub readonly number: Number }
   // The text that a draft shows is the number that was judged.
   claim Number.read(@text) == some(@number)
 
-pub fn Reading.read(text: Str) -> Reading? { Reading { text, number: try Number.read(text) } }
+pub fn Reading.read(text: Str) -> Reading? {
+  claim (result is none) == (Number.read(text) is none)
+  claim if result is some(reading) { reading.text == text }
+
+  Reading { text, number: try Number.read(text) }
+}
 
 // One quantity of an instrument, with the readings that the station took.
 pub data Measurement { name: Text, unit: Text, quantity: Quantity, readings: List<Reading> }
@@ -30,6 +35,8 @@ pub type Assessment {
   }
 
 pub fn Assessment.new(take measurement: Measurement, target: Number) -> Assessment {
+  claim identical(result.measurement, measurement) and result.target == target
+
   acceptance = measurement.quantity.acceptance(target)
   Assessment { measurement, target, acceptance }
 }

@@ -7,8 +7,53 @@ import ./risk { Deviation }
 
 pub data Calibration { model: Text, serial: Text, date: Text, assessments: List<Assessment> }
 
+// Says that this is the export's instrument, with each of its quantities held to the target.
+pub spec fn Calibration.is_of(self, found: Export, target: Number) -> Bool {
+  @model == found.model
+    and @serial == found.serial
+    and @date == found.date
+    and @assessments.size == found.quantities.size
+    and every at in 0..@assessments.size {
+      @assessments[at].target == target
+        and matches(@assessments[at].measurement, found.quantities[at])
+    }
+}
+
+// Says that each column is in its place, and each reading is there as the station wrote it.
+pub spec fn matches(measurement: Measurement, exported: ExportedQuantity) -> Bool {
+  quantity = measurement.quantity
+  measurement.name == exported.name
+    and measurement.unit == exported.unit
+    and Number.read(exported.lower) == some(quantity.tolerance.lower)
+    and Number.read(exported.upper) == some(quantity.tolerance.upper)
+    and Number.read(exported.resolution) == some(quantity.resolution)
+    and quantity.spread == exported.spread
+    and quantity.uncertainty == exported.uncertainty
+    and measurement.readings.size == exported.readings.size
+    and every at in 0..exported.readings.size {
+      measurement.readings[at].text == exported.readings[at].text
+    }
+}
+
+pub spec fn is_valid(exported: ExportedQuantity) -> Bool {
+  Number.read(exported.lower) is some(lower)
+    and Number.read(exported.upper) is some(upper)
+    and lower.value() < upper.value()
+    and Number.read(exported.resolution) is some(resolution)
+    and resolution.value() > 0
+    and 1e-100 <= exported.spread <= 1e100
+    and 1e-100 <= exported.uncertainty <= 1e100
+    and every reading in exported.readings { Number.read(reading.text) is not none }
+}
+
 // One bad number fails the whole export, since a verdict without it could be a wrong pass.
 pub fn Calibration.of(found: Export, target: Number) -> Calibration {
+  // **Nothing lost.** It has the export's quantities and readings, in order, and no others.
+  claim if succeeds { result.is_of(found, target) }
+
+  // **No needless refusal.** It fails only for a bad number.
+  claim succeeds == every exported in found.quantities { is_valid(exported) }
+
   assessments = found.quantities.map(quantity => Assessment.new(measurement_of(quantity), target))
   Calibration { model: found.model, serial: found.serial, date: found.date, assessments }
 }
@@ -16,6 +61,9 @@ pub fn Calibration.of(found: Export, target: Number) -> Calibration {
 pub fn Calibration.verdict(self) -> Verdict { assessment.instrument_verdict(@assessments) }
 
 fn measurement_of(exported: ExportedQuantity) -> Measurement {
+  claim succeeds == is_valid(exported)
+  claim if succeeds { matches(result, exported) }
+
   place = "quantities.csv, line {exported.line}"
   quantity = Quantity.new(
     lower: Number.read(exported.lower) else fail not_a_number(place, "lower"),
@@ -33,6 +81,9 @@ fn measurement_of(exported: ExportedQuantity) -> Measurement {
 }
 
 fn reading_of(exported: ExportedReading) -> Reading {
+  claim succeeds == (Number.read(exported.text) is not none)
+  claim if succeeds { result.text == exported.text }
+
   Reading.read(exported.text)
     else fail not_a_number("readings.csv, line {exported.line}", "reading")
 }
