@@ -46,16 +46,55 @@ pub spec fn is_valid(exported: ExportedQuantity) -> Bool {
     and every reading in exported.readings { Number.read(reading.text) is not none }
 }
 
+// Says that each reading is within tolerance, going only by the text that the station wrote.
+pub spec fn is_in_tolerance(exported: ExportedQuantity) -> Bool {
+  every reading in exported.readings {
+    Number.read(exported.lower) is some(lower)
+      and Number.read(exported.upper) is some(upper)
+      and Number.read(reading.text) is some(number)
+      and lower.value() <= number.value() <= upper.value()
+  }
+}
+
 // One bad number fails the whole export, since a verdict without it could be a wrong pass.
 pub fn Calibration.of(found: Export, target: Number) -> Calibration {
   // **Nothing lost.** It has the export's quantities and readings, in order, and no others.
   claim if succeeds { result.is_of(found, target) }
 
+  // **No bad pass.** An instrument passes only if each quantity was read, and the station wrote no
+  // reading that's out of tolerance. It fails exactly when the station did write one.
+  claim if succeeds and result.verdict() == :passed {
+    found.quantities.size > 0 and every exported in found.quantities {
+      exported.readings.size > 0 and is_in_tolerance(exported)
+    }
+  }
+
+  claim if succeeds {
+    (result.verdict() == :failed)
+      == any exported in found.quantities { not is_in_tolerance(exported) }
+  }
+
   // **No needless refusal.** It fails only for a bad number.
   claim succeeds == every exported in found.quantities { is_valid(exported) }
 
   assessments = found.quantities.map(quantity => Assessment.new(measurement_of(quantity), target))
+  prove every at in 0..assessments.size {
+    (assessments[at].verdict() != :failed) == is_in_tolerance(found.quantities[at])
+  } by {
+    fails_out_of_tolerance(assessments[at], found.quantities[at])
+  }
+
   Calibration { model: found.model, serial: found.serial, date: found.date, assessments }
+}
+
+proof fn fails_out_of_tolerance(assessment: Assessment, exported: ExportedQuantity) {
+  require matches(assessment.measurement, exported)
+  claim (assessment.verdict() != :failed) == is_in_tolerance(exported)
+
+  readings = assessment.measurement.readings
+  prove every at in 0..readings.size {
+    Number.read(exported.readings[at].text) == some(readings[at].number)
+  }
 }
 
 pub fn Calibration.verdict(self) -> Verdict { assessment.instrument_verdict(@assessments) }
