@@ -71,6 +71,9 @@ pub fn Quantity.acceptance(self, target: Number) -> Acceptance {
       and choice.risk.value() <= target.value()
   }
 
+  // **Whole steps.** The guard band is a whole number of steps of the resolution.
+  claim if result is :met(choice) { choice.guard_band.is_multiple_of(@resolution) }
+
   // **No needless narrowing.** One step less would miss the target.
   claim if result is :met(choice) and choice.guard_band.value() > 0 {
     @risk_with(choice.guard_band.minus(@resolution)).value() > target.value()
@@ -81,6 +84,9 @@ pub fn Quantity.acceptance(self, target: Number) -> Acceptance {
     least_risk == @risk_with(@largest_guard_band()) and least_risk.value() > target.value()
   }
 
+  // The search always ends.
+  claim terminates
+
   var too_little = Number.zero(), enough = @largest_guard_band()
   if @risk_with(too_little).is_at_most(target) { return :met(@choice_with(too_little)) }
   least_risk = @risk_with(enough)
@@ -89,8 +95,17 @@ pub fn Quantity.acceptance(self, target: Number) -> Acceptance {
   // The risk falls as the guard band grows, so bisect until the two ends are one step apart.
   while enough.minus(@resolution) != too_little {
     invariant 0 <= too_little.value() <= enough.value()
+    invariant too_little.is_multiple_of(@resolution) and enough.is_multiple_of(@resolution)
     invariant @risk_with(too_little).value() > target.value()
     invariant @risk_with(enough).value() <= target.value()
+    decreases enough.value() - too_little.value()
+
+    // The ends differ by more than one step, so there's a whole step between them.
+    prove enough.value() - too_little.value() >= 2 * @resolution.value() by {
+      enough.equals_by_value(too_little)
+      enough.minus(@resolution).equals_by_value(too_little)
+      multiples_differ_by_steps(too_little.value(), enough.value(), @resolution.value())
+    }
 
     middle = too_little.plus(enough.minus(too_little).half_in_steps(@resolution))
     if @risk_with(middle).is_at_most(target) { enough = middle } else { too_little = middle }
@@ -99,10 +114,16 @@ pub fn Quantity.acceptance(self, target: Number) -> Acceptance {
   :met(@choice_with(enough))
 }
 
+proof fn multiples_differ_by_steps(low: Int, high: Int, step: Int) {
+  require step > 0, 0 <= low <= high, low % step == 0, high % step == 0
+  claim high == low or high == low + step or high >= low + 2 * step
+}
+
 fn Quantity.largest_guard_band(self) -> Number {
   // The limits don't cross, and with one more step they would.
   spec width = @tolerance.upper.value() - @tolerance.lower.value()
   claim 0 <= 2 * result.value() <= width < 2 * (result.value() + @resolution.value())
+  claim result.is_multiple_of(@resolution)
 
   @tolerance.width().half_in_steps(@resolution)
 }

@@ -12,6 +12,16 @@ pub type Number { units: Integer }
 // The number as a count of units, for claims.
 pub spec fn Number.value(self) -> Int { @units.value() }
 
+pub spec fn Number.is_multiple_of(self, step: Number) -> Bool {
+  step.value() > 0 and @value() % step.value() == 0
+}
+
+pub proof fn Number.equals_by_value(self, other: Number) {
+  claim (self == other) == (@value() == other.value())
+
+  @units.equals_by_value(other.units)
+}
+
 // The count of units that a number's sign, digits and exponent stand for.
 pub spec fn written_value(written: Written) -> Int {
   digits = value_of_digits(written.whole.bytes + written.fraction.bytes, 10)
@@ -78,7 +88,7 @@ pub fn Number.minus(self, other: Number) -> Number {
 pub fn Number.half_in_steps(self, step: Number) -> Number {
   require step.is_positive()
   claim 2 * result.value() <= @value() < 2 * (result.value() + step.value())
-  claim if @value() >= 0 { result.value() >= 0 }
+  claim if @value() >= 0 { result.value() >= 0 and result.is_multiple_of(step) }
 
   division = @units.div_rem_floor(step.units.add(step.units)) else panic("the step isn't zero")
   Number { units: step.units.mul(division.quotient) }
