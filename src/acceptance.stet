@@ -138,6 +138,24 @@ fn Quantity.choice_with(self, guard_band: Number) -> Choice {
 // A station rounds to its resolution, so a reading that's on a limit may have been measured half a
 // step beyond it. The window is therefore a step wider than the limits.
 fn Quantity.risk_with(self, guard_band: Number) -> Number {
+  spec lower_limit = @tolerance.lower.value() + guard_band.value()
+  spec upper_limit = @tolerance.upper.value() - guard_band.value()
+
+  // **Half a step.** The probability is for a window that reaches half a step beyond each limit,
+  // and for this quantity's own tolerance, spread and uncertainty.
+  claim any tolerance: Number, window: Number, both_bands: Number {
+    tolerance.value() == @tolerance.upper.value() - @tolerance.lower.value()
+      and window.value() == upper_limit - lower_limit + @resolution.value()
+      and both_bands.value() == tolerance.value() - window.value()
+      and result == risk.upper_bound(risk.Setup {
+        tolerance: tolerance.float(),
+        guard_band: both_bands.float() / 2.0,
+        window: window.float(),
+        spread: @spread,
+        uncertainty: @uncertainty,
+      })
+  }
+
   tolerance = @tolerance.width()
   narrowing = guard_band.plus(guard_band).minus(@resolution)
   risk.upper_bound(risk.Setup {
