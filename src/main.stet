@@ -58,6 +58,14 @@ fn run(options: Options) -> u8 {
 }
 
 fn read_target(text: Str) -> Number? {
+  // The target is the number that was typed, and is above 0 and below 1.
+  claim result
+    == if Number.read(text) is some(typed) and 0 < typed.value() < Number.one().value() {
+      some(typed)
+    } else {
+      none
+    }
+
   target = try Number.read(text)
   if target.is_positive() and not Number.one().is_at_most(target) { target } else { none }
 }

@@ -38,6 +38,13 @@ pub fn Number.read(text: Str) -> Number? {
       and number.value() == written_value(written)
   }
 
+  // **No needless refusal.** Any number that fits is read.
+  claim if decimal.split(text) is some(written) {
+    (result is not none)
+      == (written.whole.size + written.exponent <= 100
+        and written.fraction.size - written.exponent <= 100)
+  }
+
   written = try decimal.split(text)
   if written.scale() < -places or written.whole.size + written.exponent > places { return none }
   digits = try Nat.parse_decimal(written.whole + written.fraction)
@@ -58,7 +65,11 @@ pub fn Number.zero() -> Number {
   Number { units: Integer.from_int(0) }
 }
 
-pub fn Number.one() -> Number { Number.scaled(Integer.from_int(1), 0) }
+pub fn Number.one() -> Number {
+  claim result.value() == big.power(10, places)
+
+  Number.scaled(Integer.from_int(1), 0)
+}
 
 pub fn Number.is_positive(self) -> Bool {
   claim result == (@value() > 0)
