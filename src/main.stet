@@ -89,8 +89,28 @@ fn certify(
   name: Name,
   target: Number,
 ) -> Verdict {
-  // A verdict is reported only if a draft has been saved.
-  claim if succeeds { Bench.write_draft returned :ok }
+  // **Verdict and draft.** The verdict is the instrument's, for what Python read from this export.
+  // It's returned only if the draft that goes with it has been saved under the export's name.
+  claim if succeeds {
+    any Bench.read_export(_, read_name) returned :ok(found) {
+      read_name == name
+        and Calibration.of(found, target) returns calibration
+        and result == assessment.instrument_verdict(calibration.assessments)
+        and any Bench.write_draft(_, saved_name, text) returned :ok {
+          saved_name == name and text == draft.of(name.utf8_lossy(), calibration)
+        }
+    }
+  }
+
+  // **No stale pass.** Even if the export is refused, it tries once to replace its draft, with one
+  // that gives the reason. It touches no other draft.
+  claim Bench.write_draft called and Bench.write_draft.calls.size <= 1
+  claim before Bench.write_draft(_, saved_name, text) {
+    saved_name == name
+      and (assess returned _ or any assess failed problem {
+        text == draft.not_assessed(name.utf8_lossy(), problem.message)
+      })
+  }
 
   (verdict, text) = assess(exports, name, target) catch problem {
     save(drafts, name, draft.not_assessed(name.utf8_lossy(), problem.message)) catch second {
