@@ -25,7 +25,30 @@ Options is cli.Cli {
 const not_all_passed: u8 = 1
 const trouble: u8 = 2
 
+// Verdicts and drafts have no other way out than the functions whose claims describe them.
+claim never uses Stdout except [certify_each, cli.read, cli.report]
+claim never uses certify except [certify_each]
+claim never uses Bench.write_draft except [certify]
+
 fn main() -> u8 {
+  // The exports are all those that Python listed, and the target is the command line's.
+  claim before certify_each(_, _, names, target) {
+    any Bench.list_exports returned :ok(listed) { names == listed }
+      and any cli.read<Options> returned options { Number.read(options.target) == some(target) }
+      and check_apart returned _
+  }
+
+  claim certify_each.calls.size <= 1
+  claim every certify_each returned exit_code { result == exit_code }
+  claim certify_each called or result == 2
+
+  // **No false all-clear.** It exits with 0 only if there are exports, and each of them passed.
+  claim if result == 0 {
+    any Bench.list_exports returned :ok(names) {
+      names.size > 0 and every name in names { certify(name: name) returned :passed }
+    }
+  }
+
   options = cli.read<Options>("guardband") catch e { return cli.report(e) }
   run(options) catch problem { report(problem.message) }
 }
@@ -42,20 +65,57 @@ fn run(options: Options) -> u8 {
     fail Problem { message: "{options.exports.text()}: {e.message}" }
   }
 
+  certify_each(exports, drafts, names, target)
+}
+
+// Prints each export's verdict, or else reports its problem, and returns the exit code.
+fn certify_each(
+  exports: grants.Readable,
+  drafts: grants.Writable,
+  names: [Name],
+  target: Number,
+) -> u8 {
+  // **Every export.** None is skipped, whatever became of the others.
+  claim every name in names { certify(name: name) called }
+  claim certify.calls.size == names.size
+  claim before certify(_, _, name, used) { names.has(name) and used == target }
+
+  // **Printed verdicts.** Each verdict is printed under its export's name, and nothing else is.
+  claim before Console.print(line) {
+    last certify(_, _, name, _) returned verdict and line == verdict_line(name, verdict)
+  }
+
+  claim after certify(_, _, name, _) returned verdict {
+    Console.print(verdict_line(name, verdict)) called
+  }
+
+  // **Exit code.** Trouble outranks an instrument that didn't pass.
+  claim result
+    == if certify failed _ {
+      2
+    } else if every certify returned verdict { verdict == :passed } {
+      0
+    } else {
+      1
+    }
+
   var exit_code: u8 = 0
   for name in names {
-    shown = printf.replace_control_chars(name.utf8_lossy())
     verdict = certify(exports, drafts, name, target) catch problem {
-      exit_code = report("{shown}: {problem.message}")
+      exit_code = report("{shown(name)}: {problem.message}")
       continue
     }
 
-    Console.print("{shown}: {verdict.word}")
+    Console.print(verdict_line(name, verdict))
     if verdict != :passed { exit_code = max(exit_code, not_all_passed) }
   }
 
   exit_code
 }
+
+fn verdict_line(name: Name, verdict: Verdict) -> Text { "{shown(name)}: {verdict.word}" }
+
+fn shown(name: Name) -> Text { printf.replace_control_chars(name.utf8_lossy()) }
 
 fn read_target(text: Str) -> Number? {
   // The target is the number that was typed, and is above 0 and below 1.
