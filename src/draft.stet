@@ -13,13 +13,17 @@ const legend = """
   """
 
 pub fn of(export_name: Str, calibration: Calibration) -> Text {
+  // **Whole draft.** It has the instrument's verdict, and a section for each quantity.
+  claim result.contains(field("Instrument verdict", calibration.verdict().word))
+  claim result.contains(sections(calibration.assessments))
+
   var text = "{title}\n\n"
   text.add(field("Export", export_name))
   text.add(field("Model", calibration.model))
   text.add(field("Serial", calibration.serial))
   text.add(field("Date", calibration.date))
   text.add(field("Instrument verdict", calibration.verdict().word))
-  for assessment in calibration.assessments { text.add("\n{section(assessment)}") }
+  text.add(sections(calibration.assessments))
   text.add("\n{legend}\n")
   text
 }
@@ -29,7 +33,24 @@ pub fn not_assessed(export_name: Str, reason: Str) -> Text {
   "{title}\n\n" + field("Export", export_name) + field("Not assessed", reason)
 }
 
+fn sections(assessments: [Assessment]) -> Text {
+  claim result.bytes == assessments.flat_map(assessment => "\n{section(assessment)}".bytes)
+
+  var text = ""
+  for assessment in assessments { text.add("\n{section(assessment)}") }
+  text
+}
+
 fn section(assessment: Assessment) -> Text {
+  // It shows the limits that the readings were judged by, or says that there are none.
+  claim result.contains(field("  Acceptance limits", match assessment.acceptance {
+    :met(choice) => limits_text(choice.limits, assessment.measurement.quantity)
+    :unable(_) => "none: unable to meet the target"
+  }))
+
+  claim result.contains(field("  Quantity verdict", assessment.verdict().word))
+  claim result.ends_with(reading_lines(assessment))
+
   measurement = assessment.measurement
   quantity = measurement.quantity
   var text = field("Quantity", measurement.name)
@@ -51,7 +72,18 @@ fn section(assessment: Assessment) -> Text {
   text.add(field("  False-accept probability", risk))
   text.add(field("  Quantity verdict", assessment.verdict().word))
   if measurement.readings.is_empty() { text.add(field("  Readings", "none")) }
-  for reading in measurement.readings {
+  text.add(reading_lines(assessment))
+  text
+}
+
+fn reading_lines(assessment: Assessment) -> Text {
+  // **Every reading.** Each has one line, in order, with its own verdict.
+  claim result.bytes == assessment.measurement.readings.flat_map(
+    reading => field("  Reading {reading.text}", assessment.verdict_of(reading).word).bytes
+  )
+
+  var text = ""
+  for reading in assessment.measurement.readings {
     text.add(field("  Reading {reading.text}", assessment.verdict_of(reading).word))
   }
 
