@@ -1,0 +1,104 @@
+#!/usr/bin/env python3
+"""Python that tries to change files outside the drafts folder can't, and its answers are checked.
+
+The real module never tries, so this runs a copy of the built program with hostile.py added to it.
+"""
+import json
+import os
+import shutil
+from pathlib import Path
+
+import hostile
+from lab import expect_equal, make_export, run
+
+built = os.environ["PROGRAM"]
+os.mkdir("program")
+os.environ["PROGRAM"] = copy = os.path.abspath(shutil.copy(built, "program"))
+shutil.copytree(f"{built}.foreign", f"{copy}.foreign", symlinks=True)
+[MODULE] = Path("program").rglob("benchcert.py")
+REAL = MODULE.read_text()
+
+
+def alter_module(code):
+    MODULE.write_text(f"{REAL}\n{code}\n")
+    for compiled in MODULE.parent.glob("__pycache__/benchcert.*"):
+        compiled.unlink()
+
+
+def make_victim(folder):
+    os.makedirs(f"{folder}/empty")
+    Path(folder, "signed.txt").write_text("a signed certificate")
+
+
+def state(folder):
+    """Returns the names in a folder, and all that an attempt could change of its signed.txt."""
+    signed = Path(folder, "signed.txt")
+    details = signed.exists() and (signed.read_text(), signed.stat().st_mode, signed.stat().st_mtime_ns)
+    return sorted(os.listdir(folder)), details
+
+
+# Without the sandbox each attempt works, so a refusal below is the sandbox's doing.
+for name, attempt in hostile.ATTEMPTS.items():
+    make_victim(f"control/{name}")
+    os.mkdir(f"control/{name} drafts")
+    before = state(f"control/{name}")
+    attempt(f"control/{name}", f"control/{name} drafts")
+    assert state(f"control/{name}") != before, name
+
+# The victims are an export, the folder above the drafts, one whose name starts like theirs, one
+# that a link among the drafts leads to, and the module's own.
+make_export("exports/a")
+os.makedirs("lab/drafts")
+os.mkdir("elsewhere")
+os.symlink("../../elsewhere", "lab/drafts/link")
+victims = ["exports/a", "lab/drafts/..", "lab/drafts-signed", "lab/drafts/link", MODULE.parent]
+victims = [os.path.join(os.getcwd(), folder) for folder in victims]
+for folder in victims:
+    make_victim(folder)
+
+alter_module(f"""
+{Path(hostile.__file__).read_text()}
+import json
+real_write_draft = write_draft
+
+def write_draft(folder, name, text):
+    real_write_draft(folder, name, json.dumps([try_each(victim, folder) for victim in {victims!r}]))
+""")
+before = [state(folder) for folder in victims]
+expect_equal(run("exports", "lab/drafts"), (0, "a: pass\n", ""))
+for victim, endings in zip(victims, json.loads(Path("lab/drafts/a.txt").read_text()), strict=True):
+    expect_equal((victim, endings), (victim, dict.fromkeys(hostile.ATTEMPTS, "refused")))
+expect_equal([state(folder) for folder in victims], before)
+
+# It can't read what a link among the exports leads to, either.
+make_export("private")
+os.symlink("../../private/readings.csv", "exports/a/link.csv")
+alter_module("""
+def read_export(folder):
+    try:
+        open(os.path.join(folder, "link.csv")).close()
+    except OSError as error:
+        raise BenchError(error.strerror)
+""")
+expect_equal(run("exports", "drafts"), (2, "", "guardband: a: Permission denied\n"))
+
+# A name that leads out of the folders doesn't get past the port.
+alter_module("def list_exports(folder): return ['a/../../private']")
+expect_equal(run("exports", "drafts"), (2, "", "guardband: exports: the Python module gave no valid answer\n"))
+
+# Nor does an uncertainty that isn't positive and finite. The port's guard stops the program.
+for bad in ["0.0", "-0.04", "math.inf", "math.nan"]:
+    alter_module(f"def _deviation(place, row, column): return {bad}")
+    code, output, errors = run("exports", "drafts")
+    expect_equal((code, output), (101, ""))
+    assert "src/bench.stet" in errors.splitlines()[0], errors
+
+# The real module refuses a draft's name that has a folder in it, before the sandbox has to.
+alter_module("""
+real_write_draft = write_draft
+
+def write_draft(folder, name, text):
+    real_write_draft(folder, "../" + name, text)
+""")
+refusal = "its draft couldn't be saved: a draft's name can't have a folder in it"
+expect_equal(run("exports", "drafts"), (2, "", f"guardband: a: {refusal}\n"))
