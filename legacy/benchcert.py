@@ -34,10 +34,11 @@ def list_exports(folder):
     Whatever isn't a plain file is listed, so that a broken link is reported and not overlooked.
     """
     try:
-        with os.scandir(folder) as entries:
-            return sorted(entry.name for entry in entries if not entry.name.startswith(".") and not entry.is_file())
+        names = sorted(os.listdir(folder))
     except OSError as error:
         raise BenchError(error.strerror) from error
+
+    return [name for name in names if not name.startswith(".") and not os.path.isfile(os.path.join(folder, name))]
 
 
 def read_export(folder):

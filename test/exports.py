@@ -57,3 +57,19 @@ make_export("pipe/a")
 os.remove("pipe/a/readings.csv")
 os.mkfifo("pipe/a/readings.csv")
 expect_equal(run("pipe", "drafts"), (2, "", "guardband: a: readings.csv: it isn't a plain file\n"))
+
+# A link that can't be followed spoils only its own export.
+make_export("links/sound")
+os.symlink("gone", "links/broken")
+os.symlink("loop", "links/loop")
+os.symlink("sound/readings.csv/a", "links/through-file")
+expect_equal(
+    run("links", "drafts"),
+    (
+        2,
+        "sound: pass\n",
+        "guardband: broken: instrument.csv: No such file or directory\n"
+        "guardband: loop: instrument.csv: Too many levels of symbolic links\n"
+        "guardband: through-file: instrument.csv: Not a directory\n",
+    ),
+)
