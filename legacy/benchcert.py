@@ -42,7 +42,7 @@ def list_exports(folder):
 
 
 def read_export(folder):
-    """Reads one instrument's export folder."""
+    """Reads one instrument's export folder. Links may lead anywhere in the folder above it."""
     instruments = [row for _, row in _read_rows(folder, "instrument.csv", INSTRUMENT_COLUMNS)]
     if len(instruments) != 1:
         raise BenchError("instrument.csv: expected exactly one instrument")
@@ -137,6 +137,8 @@ def _read_rows(folder, name, columns):
 def _read_text(folder, name):
     path = os.path.join(folder, name)
     try:
+        if not _is_within(path, os.path.dirname(folder)):
+            raise BenchError(f"{name}: a link leads out of the exports")
         # Opening a named pipe would wait forever.
         if not stat.S_ISREG(os.stat(path).st_mode):
             raise BenchError(f"{name}: it isn't a plain file")
@@ -151,3 +153,8 @@ def _read_text(folder, name):
     if not text.endswith(("\n", "\r")):
         raise BenchError(f"{name}: it doesn't end with a line break, so it may have been cut short")
     return text
+
+
+def _is_within(path, folder):
+    folder = os.path.realpath(folder)
+    return os.path.commonpath([os.path.realpath(path), folder]) == folder

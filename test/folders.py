@@ -29,10 +29,22 @@ for drafts in ["lab", "alias", "lab/exports", "alias/exports/soft"]:
     expect_equal(run("lab/exports", drafts), (2, "", "guardband: EXPORTS and --drafts can't be inside each other\n"))
 expect_equal(contents("lab"), before)
 
-# The module follows links like any Python code, so it's the sandbox that stops this one.
-os.mkdir("linked")
+# A link is followed only within the exports, though the sandbox lets Python read the drafts too.
+make_export("drafts/kept")
+make_export("linked-elsewhere")
+make_export("linked/c")
+make_export("linked/.hidden")
 os.symlink("../lab/exports/soft", "linked/a")
-expect_equal(run("linked", "drafts"), (2, "", "guardband: a: instrument.csv: Permission denied\n"))
+os.symlink("../drafts/kept", "linked/b")
+os.remove("linked/c/readings.csv")
+os.symlink("../../drafts/kept/readings.csv", "linked/c/readings.csv")
+os.symlink("../linked-elsewhere", "linked/d")
+os.symlink(".hidden", "linked/e")
+os.symlink("linked", "linked-alias")
+refused = [("a", "instrument"), ("b", "instrument"), ("c", "readings"), ("d", "instrument")]
+errors = "".join(f"guardband: {name}: {file}.csv: a link leads out of the exports\n" for name, file in refused)
+for exports in ["linked", "linked/", "linked-alias"]:
+    expect_equal(run(exports, "drafts"), (2, "e: pass\n", errors))
 
 # A draft that can't be saved is reported, with no verdict and no temporary file.
 os.makedirs("blocked/hard.txt")
