@@ -116,16 +116,15 @@ def _deviation(place, row, column):
 def _read_rows(folder, name, columns):
     """Yields each row's line number, and a dict of its trimmed cells in the given columns."""
     reader = csv.reader(io.StringIO(_read_text(folder, name), newline=""), strict=True)
+    rows = (cells for cells in reader if any(cell.strip() for cell in cells))
     try:
-        header = [cell.strip() for cell in next(reader)]
+        header = [cell.strip() for cell in next(rows, [])]
         for column in columns:
             if header.count(column) != 1:
                 raise BenchError(f"{name}: expected exactly one column named {column}")
         positions = {column: header.index(column) for column in columns}
 
-        for cells in reader:
-            if not any(cell.strip() for cell in cells):
-                continue
+        for cells in rows:
             # An extra cell may be the rest of a number that was written with a decimal comma.
             if len(cells) != len(header):
                 raise BenchError(f"{name}, line {reader.line_num}: expected {len(header)} cells, not {len(cells)}")

@@ -7,11 +7,12 @@ from lab import INSTRUMENT, QUANTITIES, QUANTITY_HEADER, READING_HEADER, expect_
 
 # A byte-order mark, CR LF, spaces, quotes, blank rows and extra columns in another order are fine.
 make_export("untidy/a", readings='\ufefftime, reading ,quantity\r\n\r\n9:00, 1500.031 ,"R"\r\n,,\r\n')
+make_export("untidy/b", readings="\n , \n" + READING_HEADER + "R,1500\n")
 make_export(os.fsdecode(b"untidy/caf\xe9"))
 make_export("untidy/.hidden", readings="")
 Path("untidy/notes.txt").write_text("not an export")
-expect_equal(run("untidy", "untidy-drafts"), (0, "a: pass\ncaf\ufffd: pass\n", ""))
-expect_equal(sorted(os.listdir(b"untidy-drafts")), [b"a.txt", b"caf\xe9.txt"])
+expect_equal(run("untidy", "untidy-drafts"), (0, "a: pass\nb: pass\ncaf\ufffd: pass\n", ""))
+expect_equal(sorted(os.listdir(b"untidy-drafts")), [b"a.txt", b"b.txt", b"caf\xe9.txt"])
 
 CUT_SHORT = "it doesn't end with a line break, so it may have been cut short"
 NOT_A_NUMBER = "has to be a decimal number, with at most 100 digits on each side of the point"
@@ -30,6 +31,7 @@ DAMAGE = [
         for bad in ["", "0", "-0.04", "nan", "inf", "1e999", "1e-999", "0_04"]
     ],
     ("readings", "", f": {CUT_SHORT}"),
+    ("readings", "\n", ": expected exactly one column named quantity"),
     ("readings", READING_HEADER + "R,1500.", f": {CUT_SHORT}"),
     ("readings", READING_HEADER + "R,1500,9\n", ", line 2: expected 2 cells, not 3"),
     ("readings", READING_HEADER + 'R,"1500\n', ", line 2: unexpected end of data"),
