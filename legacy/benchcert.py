@@ -116,7 +116,7 @@ def _deviation(place, row, column):
 def _read_rows(folder, name, columns):
     """Yields each row's line number, and a dict of its trimmed cells in the given columns."""
     reader = csv.reader(io.StringIO(_read_text(folder, name), newline=""), strict=True)
-    rows = (cells for cells in reader if any(cell.strip() for cell in cells))
+    rows = _filled_rows(name, reader)
     try:
         header = [cell.strip() for cell in next(rows, [])]
         for column in columns:
@@ -131,6 +131,16 @@ def _read_rows(folder, name, columns):
             yield reader.line_num, {column: cells[at].strip() for column, at in positions.items()}
     except csv.Error as error:
         raise BenchError(f"{name}, line {reader.line_num}: {error}") from error
+
+
+def _filled_rows(name, reader):
+    for cells in reader:
+        # Stray quotes on two lines, such as ditto marks, are valid CSV for one cell. That joins the
+        # rows into one, and the reading that's lost could be the one that fails.
+        if any(("\n" in cell or "\r" in cell) and cell.count(",") >= len(cells) - 1 for cell in cells):
+            raise BenchError(f"{name}, line {reader.line_num}: a quoted cell runs over a line break, and may hide a row")
+        if any(cell.strip() for cell in cells):
+            yield cells
 
 
 def _read_text(folder, name):

@@ -8,13 +8,15 @@ from lab import INSTRUMENT, QUANTITIES, QUANTITY_HEADER, READING_HEADER, expect_
 # A byte-order mark, CR LF, spaces, quotes, blank rows and extra columns in another order are fine.
 make_export("untidy/a", readings='\ufefftime, reading ,quantity\r\n\r\n9:00, 1500.031 ,"R"\r\n,,\r\n')
 make_export("untidy/b", readings="\n , \n" + READING_HEADER + "R,1500\n")
+make_export("untidy/c", readings='quantity,reading,note\nR,1500,"warm,\nthen cold"\nR,1500,"a, b, c"\n')
 make_export(os.fsdecode(b"untidy/caf\xe9"))
 make_export("untidy/.hidden", readings="")
 Path("untidy/notes.txt").write_text("not an export")
-expect_equal(run("untidy", "untidy-drafts"), (0, "a: pass\nb: pass\ncaf\ufffd: pass\n", ""))
-expect_equal(sorted(os.listdir(b"untidy-drafts")), [b"a.txt", b"b.txt", b"caf\xe9.txt"])
+expect_equal(run("untidy", "untidy-drafts"), (0, "a: pass\nb: pass\nc: pass\ncaf\ufffd: pass\n", ""))
+expect_equal(sorted(os.listdir(b"untidy-drafts")), [b"a.txt", b"b.txt", b"c.txt", b"caf\xe9.txt"])
 
 CUT_SHORT = "it doesn't end with a line break, so it may have been cut short"
+HIDDEN_ROW = "a quoted cell runs over a line break, and may hide a row"
 NOT_A_NUMBER = "has to be a decimal number, with at most 100 digits on each side of the point"
 
 DAMAGE = [
@@ -39,6 +41,10 @@ DAMAGE = [
     ("readings", READING_HEADER + "R,1500\nR,OVLD\n", f", line 3: reading {NOT_A_NUMBER}"),
     ("readings", READING_HEADER + "R,\n", f", line 2: reading {NOT_A_NUMBER}"),
     ("readings", "quantity,reading,reading\nR,1500,1600\n", ": expected exactly one column named reading"),
+    # Two ditto marks, or other stray quotes, make one cell of all that's between them.
+    ("readings", 'quantity,reading,note\nR,1500,"\nR,1600,"\n', f", line 3: {HIDDEN_ROW}"),
+    ("readings", 'note,quantity,reading\r",R,1600\r",R,1500\r', f", line 3: {HIDDEN_ROW}"),
+    ("readings", 'quantity,reading,"note\nR,1600,3/4"\nR,1500,\n', f", line 2: {HIDDEN_ROW}"),
 ]
 
 # Each export passes first, to show that its old draft doesn't outlive the damage.
