@@ -87,3 +87,35 @@ test "in a simulated lab, bad units pass as often as the draft says" {
   expected = choice.risk.float() * 400_000.0
   expect (false_accepts - expected).abs() <= 4.0 * expected.sqrt()
 }
+
+type Exponent = Int where -100 <= it <= 97
+type Scientific = (Small, Exponent)
+
+fn exact_of(number: Scientific) -> Number { exact("{number.0}e{number.1}") }
+
+// The search relies on this to find the widest limits, and the proofs don't cover it. Nor do they
+// rule out a panic in working out a probability.
+test "at any scale, narrowing the limits never raises the probability" (
+  width: Scientific,
+  resolution: Scientific,
+  spread: Scientific,
+  uncertainty: Scientific,
+) {
+  quantity = Quantity.new(
+    exact("0"),
+    exact_of(width),
+    exact_of(resolution),
+    exact_of(spread).float(),
+    exact_of(uncertainty).float(),
+  )
+
+  var guard_band = quantity.largest_guard_band(), risk = quantity.risk_with(guard_band)
+  while guard_band.is_positive() {
+    guard_band = guard_band.half_in_steps(quantity.resolution)
+    wider_risk = quantity.risk_with(guard_band)
+    expect risk.is_at_most(wider_risk)
+    risk = wider_risk
+  }
+
+  expect risk.is_at_most(exact("1.001"))
+}

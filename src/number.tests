@@ -47,3 +47,23 @@ test "numbers compare as std's unbounded decimals do" (a: (i16, Exponent), b: (i
   right = decimal.Unbounded.read(second) else panic("it's a number")
   expect exact(first).is_at_most(exact(second)) == (left.compare(right) <= 0)
 }
+
+type Digit = Int where 0 <= it <= 9
+type Digits = List<Digit> where it.size <= 100
+type Places = Int where 0 <= it <= 100
+
+// A draft's limits are written by `text`, and no proof covers it.
+test "a number of any length is written exactly, however many places are asked for" (
+  is_negative: Bool,
+  whole: Digits,
+  fraction: Digits,
+  min_places: Places,
+) {
+  sign = if is_negative { "-" } else { "" }
+  (before, after) =
+    (whole.map(digit => "{digit}").join(""), fraction.map(digit => "{digit}").join(""))
+  number = exact("{sign}{before.pad_start(1, '0')}.{after.pad_start(each(0, 100), '0')}")
+  text = number.text(min_places)
+  expect exact(text) == number
+  expect (text.cut('.').1 else "").size >= min_places
+}

@@ -76,3 +76,21 @@ test "at the ends of every range, it's no more than the share of bad units" {
   expect bound.is_positive()
   expect bound.float() <= 2.0 * plain_tail(half_tolerance / spread) * 1.002 + 2e-100
 }
+
+// A size from 1e-5 to 1e5, which is as likely to be small as large.
+type Decibels = Int where -50 <= it <= 50
+fn size_of(decibels: Decibels) -> F64 { F64(10).pow(F64(decibels) / 10.0) }
+
+type Tenths = Int where -150 <= it <= 220
+
+test "it does so too when the deviations differ widely from the tolerance and each other" (
+  guard_tenths: Tenths,
+  spread_size: Decibels,
+  error_size: Decibels,
+) {
+  (spread, error) = (size_of(spread_size), size_of(error_size))
+  guard_band = min(F64(guard_tenths) / 10.0 * error, 0.99)
+  (low, high) = plain_bracket(1.0, 1.0 - guard_band, spread, error)
+  bound = upper_bound(setup_of(1.0, guard_band, spread, error)).float()
+  expect low <= bound <= high * 1.002 + 2e-100
+}
