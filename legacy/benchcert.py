@@ -134,13 +134,19 @@ def _read_rows(folder, name, columns):
 
 
 def _filled_rows(name, reader):
+    previous_line = 0
     for cells in reader:
-        # Stray quotes on two lines, such as ditto marks, are valid CSV for one cell. That joins the
-        # rows into one, and the reading that's lost could be the one that fails.
-        if any(("\n" in cell or "\r" in cell) and cell.count(",") >= len(cells) - 1 for cell in cells):
+        if reader.line_num > previous_line + 1 and any(_could_hide_row(cell, len(cells)) for cell in cells):
             raise BenchError(f"{name}, line {reader.line_num}: a quoted cell runs over a line break, and may hide a row")
-        if any(cell.strip() for cell in cells):
+        previous_line = reader.line_num
+        if any(map(str.strip, cells)):
             yield cells
+
+
+def _could_hide_row(cell, columns):
+    # Stray quotes on two lines, such as ditto marks, are valid CSV for one cell. That joins the
+    # rows into one, and the reading that's lost could be the one that fails.
+    return ("\n" in cell or "\r" in cell) and cell.count(",") >= columns - 1
 
 
 def _read_text(folder, name):
