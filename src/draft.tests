@@ -51,6 +51,11 @@ test "a station's text can't add a line" {
   expect text.lines().count(line => line.starts_with("Instrument verdict")) == 1
 }
 
+test "limits that are finer than the resolution keep all their digits" {
+  quantity = Quantity.new(exact("-1"), exact("1.0005"), exact("0.1"), 1.0, 1.0)
+  expect limits_text(quantity.tolerance, quantity) == "-1.0000 to 1.0005"
+}
+
 expect probability_text(exact("1.298e-75")) == "1.298e-75"
 expect probability_text(exact("1e-6")) == "0.000001"
 

@@ -30,6 +30,14 @@ test "the bound is rounded up, and is never zero" {
   expect upper_bound(setup_of(1.0, 0.5, 1e-6, 1e-6)) == exact("1e-100")
 }
 
+// With a tolerance this small, the probability is just the chance of a reading inside the window.
+test "a probability that's within the integral's error of a round figure goes up to the next" {
+  upper_quartile = 0.6744897501960817 * F64(2).sqrt()
+  setup = setup_of(1e-30, -upper_quartile * (1.0 - 1e-8), 1.0, 1.0)
+  expect 0.5 - 1e-8 < probability(setup) < 0.5
+  expect upper_bound(setup) == exact("0.5001")
+}
+
 fn plain_tail(z: F64) -> F64 { (z / 1.4142135623730951).erfc() / 2.0 }
 
 // Cuts the bad units into thin slices. The further out a unit is, the less often it's accepted, so
