@@ -5,7 +5,7 @@
 2. **When is a target out of reach?** On paper, narrow enough limits meet any target. So each quantity also states its resolution, limits move in steps of that, and a quantity is unable to meet its target when even the narrowest limits miss it.
 3. **What does the spread describe?** It's taken as the standard deviation of the units' true values, which are normal and centered in the tolerance. The measurement uncertainty isn't subtracted from it. For a population that's off center, the stated probability can be too low. One-sided tolerances aren't supported.
 4. **Is the target for a quantity or for an instrument?** One target is given for the run, and each quantity has to meet it separately. An instrument's risk over all of its quantities can be higher.
-5. **What do stations export?** The spec gives no format, so README.md defines one.
+5. **What do stations export?** The spec gives no format, so README.md defines one. It has no count of readings, so a file that's cut short at the end of a line can't be told from a whole one, and a failing reading could be lost that way. Can stations write a count, or an end mark?
 
 ## Rules that must always hold
 1. Acceptance limits lie within the tolerance limits, and the lower never exceeds the upper.
@@ -20,7 +20,7 @@
 - A reading on a limit may have been rounded from half a step beyond it, and the probability counts that.
 - The probability is rounded up to four significant digits, and to at least 1e-100, before it's compared with the target. A target is above 0 and below 1.
 - Each reading is judged by itself, and never averaged. A quantity or an instrument has the worst verdict of its parts. A quantity with no readings is indeterminate.
-- Numbers have a decimal point and may have an exponent. One that's written with more than 100 digits on either side of the point, counting the exponent, is refused. An uncertainty or a spread is from 1e-100 to 1e100, and a tolerance's lower limit is below its upper.
+- Numbers have a decimal point and may have an exponent. A limit, resolution, reading or target that's written with more than 100 digits on either side of the point, counting the exponent, is refused. An uncertainty or a spread is read as the nearest float, and is from 1e-100 to 1e100. A tolerance's lower limit is below its upper.
 - Cells are trimmed, and blank rows and other columns are ignored. So are plain files and hidden folders among the exports.
 - An export is refused whole for any bad number, repeated or unknown quantity, or row with the wrong number of cells. It's also refused if a file doesn't end with a line break, since a reading may have been cut short, or if a link leads out of the exports.
 - A quoted cell may have a line break, unless it also has enough commas to be a row. Then the export is refused, since stray quotes may have swallowed a reading.
