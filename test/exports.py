@@ -45,6 +45,7 @@ DAMAGE = [
     ("readings", 'quantity,reading,note\nR,1500,"\nR,1600,"\n', f", line 3: {HIDDEN_ROW}"),
     ("readings", 'note,quantity,reading\r",R,1600\r",R,1500\r', f", line 3: {HIDDEN_ROW}"),
     ("readings", 'quantity,reading,"note\nR,1600,3/4"\nR,1500,\n', f", line 2: {HIDDEN_ROW}"),
+    ("readings", 'quantity,reading,operator,fixture,note\nR,1500,jo,",warm\nR,1600,",","\n', f", line 3: {HIDDEN_ROW}"),
 ]
 
 # Each export passes first, to show that its old draft doesn't outlive the damage.
