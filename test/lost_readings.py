@@ -1,0 +1,44 @@
+#!/usr/bin/env python3
+"""However a file of readings is spoiled, its export is refused or its draft has every reading."""
+import random
+from pathlib import Path
+
+from lab import expect_equal, make_export, run
+
+rng = random.Random(14253)
+
+
+def draw_table(notes):
+    """Returns a table's text and its readings. Its unused columns are filled from `notes`."""
+    columns = ["quantity", "reading", *["note"] * rng.randint(1, 4)]
+    rng.shuffle(columns)
+    readings = [f"1500.0{number}" for number in range(rng.randint(2, 4))]
+    rows = [
+        [{"quantity": "R", "reading": reading, "note": rng.choice(notes)}[column] for column in columns]
+        for reading in readings
+    ]
+    line_break = rng.choice(["\n", "\r\n", "\r"])
+    return "".join(",".join(row) + line_break for row in [columns, *rows]), readings
+
+
+def with_stray_quotes():
+    return draw_table(["", "warm", '"', '"', '3/4"', '"warm'])
+
+
+def check(spoiled, count):
+    exports = {f"{number:04}": spoiled() for number in range(count)}
+    for name, (text, _) in exports.items():
+        make_export(f"{spoiled.__name__}/{name}", readings=text)
+
+    code, output, errors = run(spoiled.__name__, "drafts")
+    assessed = [line.split(":")[0] for line in output.splitlines()]
+    refused = [line.split(": ")[1] for line in errors.splitlines()]
+    expect_equal((code, sorted(assessed + refused)), (2, list(exports)))
+    assert assessed, "some are spoiled harmlessly, or not at all"
+    for name in assessed:
+        text, readings = exports[name]
+        lines = Path(f"drafts/{name}.txt").read_text().splitlines()
+        expect_equal((text, [line.split()[1] for line in lines if line.startswith("  Reading ")]), (text, readings))
+
+
+check(with_stray_quotes, 2000)
