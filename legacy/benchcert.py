@@ -136,17 +136,18 @@ def _read_rows(folder, name, columns):
 def _filled_rows(name, reader):
     previous_line = 0
     for cells in reader:
-        if reader.line_num > previous_line + 1 and any(_could_hide_row(cell, len(cells)) for cell in cells):
+        if reader.line_num > previous_line + 1 and _could_hide_row(cells):
             raise BenchError(f"{name}, line {reader.line_num}: a quoted cell runs over a line break, and may hide a row")
         previous_line = reader.line_num
         if any(map(str.strip, cells)):
             yield cells
 
 
-def _could_hide_row(cell, columns):
+def _could_hide_row(cells):
     # Stray quotes on two lines, such as ditto marks, are valid CSV for one cell. That joins the
-    # rows into one, and the reading that's lost could be the one that fails.
-    return ("\n" in cell or "\r" in cell) and cell.count(",") >= columns - 1
+    # rows into one, and the reading that's lost could be the one that fails. The joined row has
+    # a whole row's commas to spare, but further quotes may have put some of them in other cells.
+    return sum(cell.count(",") for cell in cells) >= len(cells) - 1
 
 
 def _read_text(folder, name):
