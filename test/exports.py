@@ -17,6 +17,7 @@ expect_equal(sorted(os.listdir(b"untidy-drafts")), [b"a.txt", b"b.txt", b"c.txt"
 
 CUT_SHORT = "it doesn't end with a line break, so it may have been cut short"
 HIDDEN_ROW = "a quoted cell runs over a line break, and may hide a row"
+ZERO_BYTES = "it has zero bytes in it, so part of it may have been lost"
 NOT_A_NUMBER = "has to be a decimal number, with at most 100 digits on each side of the point"
 
 DAMAGE = [
@@ -46,6 +47,8 @@ DAMAGE = [
     ("readings", 'note,quantity,reading\r",R,1600\r",R,1500\r', f", line 3: {HIDDEN_ROW}"),
     ("readings", 'quantity,reading,"note\nR,1600,3/4"\nR,1500,\n', f", line 2: {HIDDEN_ROW}"),
     ("readings", 'quantity,reading,operator,fixture,note\nR,1500,jo,",warm\nR,1600,",","\n', f", line 3: {HIDDEN_ROW}"),
+    # The station lost power before its 9:01 reading was on the disk, and then carried on.
+    ("readings", "time,quantity,reading\n9:00,R,1500\n" + "\0" * 12 + "9:02,R,1500\n", f": {ZERO_BYTES}"),
 ]
 
 # Each export passes first, to show that its old draft doesn't outlive the damage.
