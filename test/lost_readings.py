@@ -1,5 +1,5 @@
 #!/usr/bin/env python3
-"""However a file of readings is spoiled, its export is refused or its draft has every reading."""
+"""If stray quotes or zero bytes spoil an export, it's refused or its draft has every reading."""
 import random
 from pathlib import Path
 
@@ -25,6 +25,12 @@ def with_stray_quotes():
     return draw_table(["", "warm", '"', '"', '3/4"', '"warm'])
 
 
+def with_zeroed_stretch():
+    text, readings = draw_table(["9:00", "warm"])
+    start, end = sorted(rng.choices(range(len(text) + 1), k=2))
+    return text[:start] + "\0" * (end - start) + text[end:], readings
+
+
 def check(spoiled, count):
     exports = {f"{number:04}": spoiled() for number in range(count)}
     for name, (text, _) in exports.items():
@@ -42,3 +48,4 @@ def check(spoiled, count):
 
 
 check(with_stray_quotes, 2000)
+check(with_zeroed_stretch, 1000)
