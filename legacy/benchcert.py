@@ -165,6 +165,9 @@ def _read_text(folder, name):
     except UnicodeDecodeError as error:
         raise BenchError(f"{name}: it isn't UTF-8") from error
 
+    # A crash can leave zeros in place of rows, and they might all fall in a cell that's ignored.
+    if "\0" in text:
+        raise BenchError(f"{name}: it has zero bytes in it, so part of it may have been lost")
     # A station that stops partway through 10.009 leaves 10.00, which could pass.
     if not text.endswith(("\n", "\r")):
         raise BenchError(f"{name}: it doesn't end with a line break, so it may have been cut short")
