@@ -74,6 +74,9 @@ expect_equal(run("pipe", "drafts"), (2, "", "guardband: a: readings.csv: it isn'
 make_export("links/sound")
 os.symlink("gone", "links/broken")
 os.symlink("loop", "links/loop")
+os.symlink(".0", "links/long-chain")
+for number in range(1500):
+    os.symlink(f".{number + 1}", f"links/.{number}")
 os.symlink("sound/readings.csv/a", "links/through-file")
 expect_equal(
     run("links", "drafts"),
@@ -81,6 +84,7 @@ expect_equal(
         2,
         "sound: pass\n",
         "guardband: broken: instrument.csv: No such file or directory\n"
+        "guardband: long-chain: instrument.csv: Too many levels of symbolic links\n"
         "guardband: loop: instrument.csv: Too many levels of symbolic links\n"
         "guardband: through-file: instrument.csv: Not a directory\n",
     ),
