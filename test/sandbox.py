@@ -102,3 +102,27 @@ def write_draft(folder, name, text):
 """)
 refusal = "its draft couldn't be saved: a draft's name can't have a folder in it"
 expect_equal(run("exports", "drafts"), (2, "", f"guardband: a: {refusal}\n"))
+
+# An exception that the module doesn't expect spoils only its own export, which loses its old pass.
+make_export("exports/b")
+for exception in ["MemoryError()", "RecursionError('too deep')", "KeyError('a')", "ValueError('\\udce9')"]:
+    alter_module("")
+    expect_equal(run("exports", "drafts"), (0, "a: pass\nb: pass\n", ""))
+    for function in ["write_draft", "read_export"]:
+        alter_module(f"""
+real = {function}
+
+def {function}(*arguments):
+    if "a" in [os.path.basename(argument) for argument in arguments[:2]]:
+        raise {exception}
+    return real(*arguments)
+""")
+        code, output, errors = run("exports", "drafts")
+        expect_equal((code, output), (2, "b: pass\n"))
+        assert errors.startswith("guardband: a: ") and "the Python module failed" in errors, errors
+    assert "Not assessed" in Path("drafts/a.txt").read_text()
+
+    alter_module(f"def list_exports(folder): raise {exception}")
+    code, output, errors = run("exports", "drafts")
+    expect_equal((code, output), (2, ""))
+    assert errors.startswith("guardband: exports: the Python module failed"), errors
