@@ -153,10 +153,12 @@ def _could_hide_row(cells):
 def _read_text(folder, name):
     path = os.path.join(folder, name)
     try:
+        # This comes first, since realpath would follow a long chain of links until its stack ran out.
+        mode = os.stat(path).st_mode
         if not _is_within(path, os.path.dirname(folder)):
             raise BenchError(f"{name}: a link leads out of the exports")
         # Opening a named pipe would wait forever.
-        if not stat.S_ISREG(os.stat(path).st_mode):
+        if not stat.S_ISREG(mode):
             raise BenchError(f"{name}: it isn't a plain file")
         with open(path, encoding="utf-8-sig", newline="") as file:
             text = file.read()

@@ -12,6 +12,9 @@ def errors_as_problems():
         yield
     except benchcert.BenchError as error:
         raise Problem(str(error)) from error
+    except Exception as error:
+        # Left alone, it would be a panic, and the exports that remain would keep their old drafts.
+        raise Problem(f"the Python module failed: {error!r}") from error
 
 
 def list_exports(exports):
