@@ -17,10 +17,10 @@ def make_export(folder, instrument=INSTRUMENT, quantities=QUANTITIES, readings=R
         Path(folder, f"{name}.csv").write_bytes(contents if isinstance(contents, bytes) else contents.encode())
 
 
-def run(exports, drafts, target="0.02"):
-    """Returns the exit code, the output and the errors."""
+def run(exports, drafts, target="0.02", **options):
+    """Returns the exit code, the output and the errors. `options` are for subprocess.run."""
     command = [os.environ["PROGRAM"], exports, "--drafts", drafts, "--target", target]
-    done = subprocess.run(command, capture_output=True, encoding="utf-8", timeout=300)
+    done = subprocess.run(command, capture_output=True, encoding="utf-8", timeout=300, **options)
     return done.returncode, done.stdout, done.stderr
 
 

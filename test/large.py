@@ -1,6 +1,7 @@
 #!/usr/bin/env python3
-"""Runs the largest draft that the cap allows, one that's just over it, and many quantities."""
+"""Runs the largest draft that the cap allows, one that's just over it, one with no room, and many quantities."""
 import os
+import resource
 from pathlib import Path
 
 from lab import QUANTITY_HEADER, READING_HEADER, expect_equal, make_export, run
@@ -17,6 +18,14 @@ make_export("exports/b", readings=READING_HEADER + "R,1500.031\n" * (most_readin
 expect_equal(run("exports", "drafts"), (2, "a: pass\n", "guardband: b: the draft would be over 16 MiB\n"))
 assert CAP - LINE_SIZE < os.path.getsize("drafts/a.txt") <= CAP
 assert "Not assessed" in Path("drafts/b.txt").read_text()
+
+# An instrument that passed now fails, and there's no room for the draft that says so.
+make_export("no-room/a", readings=READING_HEADER + "R,1600\n" * (most_readings * 5 // 8))
+expect_equal(
+    run("no-room", "drafts", preexec_fn=lambda: resource.setrlimit(resource.RLIMIT_FSIZE, (CAP // 2, CAP // 2))),
+    (2, "", "guardband: a: its draft couldn't be saved: File too large\n"),
+)
+expect_equal(os.listdir("drafts"), ["b.txt"])
 
 make_export(
     "many/a",
