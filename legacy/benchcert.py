@@ -60,30 +60,38 @@ def write_draft(folder, name, text):
     """Saves text as NAME.txt in the folder. A reader sees the old draft or the new one, never a part.
 
     The rename replaces a link of that name, where opening it would write to wherever it leads.
+    If the save fails, the old draft is removed, since it may show a pass that no longer holds.
     """
     if os.path.basename(name) != name:
         raise BenchError("a draft's name can't have a folder in it")
 
+    draft = os.path.join(folder, name + ".txt")
     temporary = os.path.join(folder, f".{os.urandom(8).hex()}.tmp")
     try:
         with open(temporary, "x", encoding="utf-8", newline="") as file:
             file.write(text)
             file.flush()
             os.fsync(file.fileno())
-        os.replace(temporary, os.path.join(folder, name + ".txt"))
-        _sync_folder(folder)
+        os.replace(temporary, draft)
     except OSError as error:
-        with contextlib.suppress(OSError):
-            os.remove(temporary)
-        raise BenchError(error.strerror) from error
+        for path in (temporary, draft):
+            with contextlib.suppress(OSError):
+                os.remove(path)
+        warning = ", and the old one is still there" if os.path.isfile(draft) else ""
+        raise BenchError(error.strerror + warning) from error
+
+    _sync_folder(folder)
 
 
 def _sync_folder(folder):
-    descriptor = os.open(folder, os.O_RDONLY)
     try:
-        os.fsync(descriptor)
-    finally:
-        os.close(descriptor)
+        descriptor = os.open(folder, os.O_RDONLY)
+        try:
+            os.fsync(descriptor)
+        finally:
+            os.close(descriptor)
+    except OSError as error:
+        raise BenchError(error.strerror) from error
 
 
 def _read_quantities(folder):
