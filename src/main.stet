@@ -80,6 +80,9 @@ fn certify_each(
   claim certify.calls.size == names.size
   claim before certify(_, _, name, used) { names.has(name) and used == target }
 
+  // Other ways to print would end the run at a closed pipe, and leave old drafts in place.
+  claim never uses Stdout except [io.write_stdout]
+
   // **Printed verdicts.** Each verdict is printed under its export's name, and nothing else is.
   claim before Console.print(line) {
     last certify(_, _, name, _) returned verdict and line == verdict_line(name, verdict)
