@@ -25,4 +25,5 @@
 - An export is refused whole for any bad number, repeated or unknown quantity, or row with the wrong number of cells. It's also refused if a file doesn't end with a line break or has a zero byte in it, since a reading may have been cut short or lost, or if a link leads out of the exports.
 - A quoted cell may have a line break, unless that row's cells have enough commas in them to be another row. Then the export is refused, since stray quotes may have swallowed a reading.
 - The draft for the export NAME is NAME.txt, and each run replaces it whole. A refused export, or one whose draft would be over 16 MiB, gets a draft that gives the reason and no verdict. If a draft can't be saved, the old one is removed, or else the error says that it's still there. The other exports go ahead. A draft whose export is gone is left alone.
+- If the verdicts can't be printed, as after `| head`, every draft is still written, and the exit code is 2.
 - The exports and the drafts folder can't be inside each other. A missing drafts folder is created as the program starts, even if the run is then refused.

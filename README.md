@@ -51,7 +51,7 @@ The proofs start at what the Python module returns, and end at what's printed an
 - Every quantity and reading that Python returns is assessed, with each column in its place, against the target on the command line. If one has a bad number, the export is refused whole. Otherwise the instrument fails exactly when one of those readings is out of tolerance.
 - A draft has the instrument's verdict, each quantity's acceptance limits and verdict, and a line for each reading with its verdict. How a line, a verdict or a limit is written out is only tested, as are the draft's other lines.
 - Every export that Python lists is tried. The verdict that's printed for it is its instrument's, and is printed only once Python says that its draft is saved. For a refused export, Python is asked to save a draft that gives the reason. That a sound export always gets a verdict is only tested.
-- Once the exports are listed, the exit code is 2 if any had a problem, or else 0 if all passed, or else 1. A run that's refused before that, or finds no exports, exits with 2.
+- Once the exports are listed, the exit code is 2 if any had a problem or a verdict couldn't be printed, or else 0 if all passed, or else 1. A run that's refused before that, or finds no exports, exits with 2.
 
 **Checked as it runs**
 - The kernel's sandbox lets Python write only in the drafts folder. A test has a hostile module try 14 ways to change files elsewhere. A hard link that someone puts in the drafts folder counts as inside it, so there it's the module that keeps the other file safe, by replacing the link.

@@ -84,17 +84,17 @@ fn certify_each(
   claim never uses Stdout except [io.write_stdout]
 
   // **Printed verdicts.** Each verdict is printed under its export's name, and nothing else is.
-  claim before Console.print(line) {
-    last certify(_, _, name, _) returned verdict and line == verdict_line(name, verdict)
+  claim before io.write_stdout(line) {
+    last certify(_, _, name, _) returned verdict and line == verdict_line(name, verdict).bytes
   }
 
   claim after certify(_, _, name, _) returned verdict {
-    Console.print(verdict_line(name, verdict)) called
+    io.write_stdout(verdict_line(name, verdict).bytes) called
   }
 
   // **Exit code.** Trouble outranks an instrument that didn't pass.
   claim result
-    == if certify failed _ {
+    == if certify failed _ or io.write_stdout failed _ {
       2
     } else if every certify returned verdict { verdict == :passed } {
       0
@@ -102,21 +102,21 @@ fn certify_each(
       1
     }
 
-  var exit_code: u8 = 0
+  var exit_code: u8 = 0, lost_output = false
   for name in names {
     verdict = certify(exports, drafts, name, target) catch problem {
       exit_code = report("{shown(name)}: {problem.message}")
       continue
     }
 
-    Console.print(verdict_line(name, verdict))
+    io.write_stdout(verdict_line(name, verdict)) catch _ { lost_output = true }
     if verdict != :passed { exit_code = max(exit_code, not_all_passed) }
   }
 
-  exit_code
+  if lost_output { report("some verdicts couldn't be printed") } else { exit_code }
 }
 
-fn verdict_line(name: Name, verdict: Verdict) -> Text { "{shown(name)}: {verdict.word}" }
+fn verdict_line(name: Name, verdict: Verdict) -> Text { "{shown(name)}: {verdict.word}\n" }
 
 fn shown(name: Name) -> Text { printf.replace_control_chars(name.utf8_lossy()) }
 
