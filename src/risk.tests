@@ -38,6 +38,10 @@ test "a probability that's within the integral's error of a round figure goes up
   expect upper_bound(setup) == exact("0.5001")
 }
 
+test "the bound is 1 when nearly every unit is bad, and is accepted" {
+  expect upper_bound(setup_of(1e-9, -50.0, 1.0, 1.0)) == exact("1")
+}
+
 fn plain_tail(z: F64) -> F64 { (z / 1.4142135623730951).erfc() / 2.0 }
 
 // Cuts the bad units into thin slices. The further out a unit is, the less often it's accepted, so
