@@ -32,6 +32,9 @@ const significant_digits = 4
 
 // Returns the probability rounded up, so that the figure on a draft is the one that met the target.
 pub fn upper_bound(setup: Setup) -> Number {
+  // Neither the margin nor the rounding takes it above 1.
+  claim result.value() <= Number.one().value()
+
   padded = max(probability(setup) * (1.0 + margin), F64.from_decimal(1, -number.places))
   magnitude = padded.log10().floor().to_int() else panic("a probability is finite")
   exponent = max(magnitude - (significant_digits - 1), -number.places)
