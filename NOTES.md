@@ -18,7 +18,7 @@
 ## Other rules
 - Limits include their ends. The guard band is the same on both sides, and is a whole number of steps of the resolution.
 - A reading on a limit may have been rounded from half a step beyond it, and the probability counts that.
-- The probability is rounded up to four significant digits, and to at least 1e-100, before it's compared with the target. A target is above 0 and below 1.
+- The probability is rounded up to four significant digits, and to at least 1e-100 and at most 1, before it's compared with the target. A target is above 0 and below 1.
 - Each reading is judged by itself, and never averaged. A quantity or an instrument has the worst verdict of its parts. A quantity with no readings is indeterminate.
 - Numbers have a decimal point and may have an exponent. A limit, resolution, reading or target that's written with more than 100 digits on either side of the point, counting the exponent, is refused. An uncertainty or a spread is read as the nearest float, and is from 1e-100 to 1e100. A tolerance's lower limit is below its upper.
 - Cells are trimmed, and blank rows and other columns are ignored. So are plain files and hidden folders among the exports.

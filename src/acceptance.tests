@@ -117,5 +117,5 @@ test "at any scale, narrowing the limits never raises the probability" (
     risk = wider_risk
   }
 
-  expect risk.is_at_most(exact("1.001"))
+  expect risk.is_at_most(exact("1"))
 }

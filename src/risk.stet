@@ -41,7 +41,8 @@ pub fn upper_bound(setup: Setup) -> Number {
   digits =
     (padded / F64.from_decimal(1, exponent)).ceil().to_int() else panic("a probability is finite")
 
-  Number.scaled(Integer.from_int(digits), exponent)
+  rounded = Number.scaled(Integer.from_int(digits), exponent)
+  if rounded.is_at_most(Number.one()) { rounded } else { Number.one() }
 }
 
 // Adds up the units above the upper tolerance limit, and doubles that for those below the lower.
@@ -64,7 +65,7 @@ fn probability(setup: Setup) -> F64 {
   })
 
   total = 2.0 * (always_accepted + sometimes_accepted)
-  if not total >= 0.0 { panic("a probability is a number, and isn't negative") }
+  if not (0.0 <= total <= 1.0 + margin) { panic("a probability is from 0 to 1") }
   total
 }
 
