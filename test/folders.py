@@ -54,6 +54,13 @@ expect_equal(
 )
 expect_equal(sorted(os.listdir("blocked")), ["hard.txt", "soft.txt"])
 
+# The folders' own names can be any bytes. The last is a character that Stet uses as an escape.
+for name in [b"caf\xe9", "caf\u00e9".encode(), bytes(range(0x80, 0x100)), "\U0010fee9".encode()]:
+    folder = f"named/{os.fsdecode(name)}"
+    make_export(f"{folder}/exports/a")
+    expect_equal(run(f"{folder}/exports", f"{folder}/drafts"), (0, "a: pass\n", ""))
+    expect_equal(os.listdir(f"{folder}/drafts"), ["a.txt"])
+
 # When runs share a drafts folder, each draft is wholly one run's.
 for number in range(10):
     make_export(f"busy/{number}", readings=READING_HEADER + "R,1500.19\n" * 1000)
