@@ -19,19 +19,25 @@ def errors_as_problems():
 
 def list_exports(exports):
     with errors_as_problems():
-        return [os.fsencode(name) for name in benchcert.list_exports(exports)]
+        return [os.fsencode(name) for name in benchcert.list_exports(convert_path(exports))]
 
 
 def read_export(exports, name):
     with errors_as_problems():
-        export = benchcert.read_export(os.path.join(exports, os.fsdecode(name)))
+        export = benchcert.read_export(os.path.join(convert_path(exports), os.fsdecode(name)))
 
     return Export(export.model, export.serial, export.date, [convert_quantity(each) for each in export.quantities])
 
 
 def write_draft(drafts, name, text):
     with errors_as_problems():
-        benchcert.write_draft(drafts, os.fsdecode(name), text)
+        benchcert.write_draft(convert_path(drafts), os.fsdecode(name), text)
+
+
+def convert_path(granted):
+    """Stet escapes a byte that isn't UTF-8 as U+10FE00 plus the byte, and Python has its own way."""
+    escapes = {0x10FE00 + byte: 0xDC00 + byte for byte in range(0x80, 0x100)}
+    return os.fsdecode(granted.translate(escapes).encode("utf-8", "surrogateescape"))
 
 
 def convert_quantity(quantity):
