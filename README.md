@@ -45,20 +45,20 @@ The proofs start at what the Python module returns, and end at what's printed an
 
 **Proved**
 - Acceptance limits lie within the tolerance limits, and the lower never exceeds the upper. The guard band is the same on both sides, and is a whole number of steps of the resolution. The search for it always ends.
-- The computed false-accept probability at the chosen limits is at most the target, and if they were narrowed, one step wider would miss it. A quantity is unable only if its narrowest limits miss it. The probability is computed for a window half a step beyond each limit, with the quantity's own tolerance, spread and uncertainty. That the figure is the true probability, rounded up, is only tested.
+- The computed false-accept probability at the chosen limits is at most the target, and if they were narrowed, one step wider would miss it. A quantity is unable only if its narrowest limits miss it. The probability is computed for a window half a step beyond each limit, with the quantity's own tolerance, spread and uncertainty. The figure is never above 1. That it's the true probability, rounded up, is only tested.
 - A reading passes exactly when it's inside its acceptance limits, and fails exactly when it's out of tolerance. An instrument passes exactly when it has quantities, each has a reading, and every reading passes.
 - A number has exactly the value of its sign, digits and exponent, is compared exactly, and is refused for its size only if it has too many digits. The standard library splits the text into those parts, and which spellings it takes is only tested. Uncertainties and spreads are floats.
 - Every quantity and reading that Python returns is assessed, with each column in its place, against the target on the command line. If one has a bad number, the export is refused whole. Otherwise the instrument fails exactly when one of those readings is out of tolerance.
 - A draft has the instrument's verdict, each quantity's acceptance limits and verdict, and a line for each reading with its verdict. How a line, a verdict or a limit is written out is only tested, as are the draft's other lines.
-- Every export that Python lists is tried. The verdict that's printed for it is its instrument's, and is printed only once Python says that its draft is saved. For a refused export, Python is asked to save a draft that gives the reason. That a sound export always gets a verdict is only tested.
+- Every export that Python lists is tried. The verdict that's printed for it is its instrument's, and is printed only once Python says that its draft is saved. For a refused export, Python is asked to save a draft that gives the reason. That a sound export always gets a verdict is only tested, as is how its line is written out.
 - Once the exports are listed, the exit code is 2 if any had a problem or a verdict couldn't be printed, or else 0 if all passed, or else 1. A run that's refused before that, or finds no exports, exits with 2.
 
 **Checked as it runs**
 - The kernel's sandbox lets Python write only in the drafts folder. A test has a hostile module try 14 ways to change files elsewhere. A hard link that someone puts in the drafts folder counts as inside it, so there it's the module that keeps the other file safe, by replacing the link.
 - The uncertainties and spreads that Python returns are positive and finite. The module refuses other exports itself, so the program panics if one gets through.
-- An export's name from Python can't lead out of its folder, and a draft over 16 MiB isn't handed to Python.
+- An export's name from Python can't lead out of its folder, and a draft over 16 MiB isn't handed to Python. The sandbox doesn't limit how much Python writes.
 
 **Only tested**
 - The probability, against high-precision values, two other ways of integrating and a simulated lab. So is that it falls as the limits narrow, which makes the chosen limits the widest that meet the target.
-- The Python module: that it finds every export, returns every row, refuses damaged files and links that lead out, and saves each draft whole.
+- The Python module: that it finds every export, returns every row, refuses damaged files and links that lead out, and saves each draft whole or else removes the old one. Also that an exception in it spoils only one export.
 - That the exports and the drafts folder aren't inside each other, and the messages for problems.
