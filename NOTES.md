@@ -1,15 +1,10 @@
 # Notes
 
 ## Open questions about the spec
-1. **Which false-accept probability is meant?** It's taken as the population's: the chance that a unit picked at random is both out of tolerance and passed (JCGM 106's global consumer's risk). It isn't the chance that one passed unit is bad, which can be much higher.
-2. **When is a target out of reach?** On paper, narrow enough limits meet any target. So each quantity also states its resolution, limits move in steps of that, and a quantity is unable to meet its target when even the narrowest limits miss it.
-3. **What does the spread describe?** It's taken as the standard deviation of the units' true values, which are normal and centered in the tolerance. The measurement uncertainty isn't subtracted from it. If it's really the spread of past readings, the stated probability can be too low: with a tolerance of ±1, a window of ±0.5, a spread of 3 and an uncertainty of 2, it's 0.061 and should be 0.067. It can also be too low for a population that's off center, or a station that cuts digits off in place of rounding. One-sided tolerances aren't supported.
-4. **Is the target for a quantity or for an instrument?** One target is given for the run, and each quantity has to meet it separately. An instrument's risk over all of its quantities can be higher.
-5. **What do stations export?** The spec gives no format, so README.md defines one. It has no count of readings, so a file that's cut short at the end of a line can't be told from a whole one, and a failing reading could be lost that way. Can stations write a count, or an end mark?
+5. **Can stations show that a file is whole?** An export has no count of readings, so a file that's cut short at the end of a line can't be told from a whole one, and a failing reading could be lost that way.
 6. **Do stations ever put a line break in a cell?** One is allowed, with a check for rows that stray quotes have joined (below). That check refuses some honest notes. It can still miss a joined row that also has too few cells, which could be a wrong pass, or rows that are joined to the header, which leaves no readings. Refusing every line break in a cell would close both gaps.
 7. **Should a certificate need a model, a serial and a date?** They're copied as written, so an instrument with none of them can pass. The alternative is to refuse its export.
 8. **How large can an export be?** There's no limit, and each reading takes about 200 bytes of memory, even if the draft then turns out to be too large. A file of gigabytes could use all of the machine's, and end the run. A limit on a file's size would refuse just that export.
-9. **May the command remove an empty folder among the exports?** A missing drafts folder is created before the command can check it. So a refused `--drafts EXPORTS/new` leaves that folder behind, and later runs report it as a bad export until someone removes it. The command could remove it, but can't tell it from one that a station has just made.
 
 ## Rules that must always hold
 1. Acceptance limits lie within the tolerance limits, and the lower never exceeds the upper.
@@ -18,8 +13,13 @@
 4. Readings are parsed exactly from their decimal text, and are never rounded toward passing.
 5. An instrument passes only when every quantity has been read, and every reading passes.
 6. Drafts are written only into the folder that the module was handed.
+7. The command never removes anything among the exports.
 
 ## Other rules
+- The false-accept probability is the population's joint one: the chance that a unit picked at random is both out of tolerance and passed (JCGM 106's global consumer's risk). It isn't the chance that one passed unit is bad, which can be much higher.
+- The spread is the standard deviation of the units' true values, which are normal and centered in the tolerance. No measurement uncertainty is subtracted from it. The stated probability can be too low for a population that's off center, or a station that cuts digits off in place of rounding. One-sided tolerances aren't supported.
+- One target covers the run, and each quantity meets it separately. An instrument's risk over all of its quantities can be higher.
+- Each quantity has to state its resolution. It's unable to meet the target when even the narrowest limits, in steps of that, miss it.
 - Limits include their ends. The guard band is the same on both sides, and is a whole number of steps of the resolution.
 - A reading on a limit may have been rounded from half a step beyond it, and the probability counts that.
 - The probability is rounded up to four significant digits, and to at least 1e-100 and at most 1, before it's compared with the target. A target is above 0 and below 1.
@@ -30,4 +30,4 @@
 - A quoted cell may have a line break, unless that row's cells have enough commas in them to be another row. Then the export is refused, since stray quotes may have swallowed a reading.
 - The draft for the export NAME is NAME.txt, and each run replaces it whole. A refused export, or one whose draft would be over 16 MiB, gets a draft that gives the reason and no verdict. If a draft can't be saved, the old one is removed, or else the error says that it's still there. The other exports go ahead. A draft whose export is gone is left alone. A run that's killed leaves the old drafts of the exports that it hadn't reached, and may leave a hidden .tmp file.
 - If the verdicts can't be printed, as after `| head`, every draft is still written, and the exit code is 2.
-- The exports and the drafts folder can't be inside each other. A missing drafts folder is created.
+- The exports and the drafts folder can't be inside each other. A missing drafts folder is created, even if it's then refused. So `--drafts EXPORTS/new` leaves an empty folder, which later runs report as a bad export until someone removes it.

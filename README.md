@@ -38,7 +38,7 @@ Each folder inside the one that you name is one instrument's export. It has thre
 | quantities.csv | `quantity`, `unit`, `lower`, `upper`, `resolution`, `standard_uncertainty`, `spread` | one for each quantity |
 | readings.csv | `quantity`, `reading` | one for each reading |
 
-`lower` and `upper` are the tolerance limits, and `resolution` is the smallest step between two readings. `standard_uncertainty` is for k = 1, and `spread` is the standard deviation seen in past calibrations. All are in the quantity's unit.
+`lower` and `upper` are the tolerance limits, and `resolution` is the smallest step between two readings. `standard_uncertainty` is for k = 1. `spread` is the standard deviation of the units' true values, which are taken to be normal and centered in the tolerance. No uncertainty is subtracted from it, so if you give the spread of past readings instead, the stated probability can be too low. All are required, and are in the quantity's unit.
 
 ## How far it's checked
 The proofs start at what the Python module returns, and end at what's printed and the text that Python is given to save. They don't rule out a panic, which stops the run with exit code 101.
