@@ -47,6 +47,7 @@ DAMAGE = [
     ("readings", 'note,quantity,reading\r",R,1600\r",R,1500\r', f", line 3: {HIDDEN_ROW}"),
     ("readings", 'quantity,reading,"note\nR,1600,3/4"\nR,1500,\n', f", line 2: {HIDDEN_ROW}"),
     ("readings", 'quantity,reading,operator,fixture,note\nR,1500,jo,",warm\nR,1600,",","\n', f", line 3: {HIDDEN_ROW}"),
+    ("readings", 'quantity,reading,operator,note\nR,1500.01,jo,"warm\nR,1600,"\n', f", line 2: {HIDDEN_ROW}"),
     # The station lost power before its 9:01 reading was on the disk, and then carried on.
     ("readings", "time,quantity,reading\n9:00,R,1500\n" + "\0" * 12 + "9:02,R,1500\n", f": {ZERO_BYTES}"),
 ]
