@@ -3,7 +3,7 @@
 import os
 from pathlib import Path
 
-from lab import INSTRUMENT, QUANTITIES, QUANTITY_HEADER, READING_HEADER, expect_equal, make_export, run
+from lab import INSTRUMENT, QUANTITIES, QUANTITY_HEADER, READING_HEADER, expect_equal, expect_refusals, make_export, run
 
 # A byte-order mark, CR LF, spaces, quotes, blank rows and extra columns in another order are fine.
 make_export("untidy/a", readings='\ufefftime, reading ,quantity\r\n\r\n9:00, 1500.031 ,"R"\r\n,,\r\n')
@@ -60,11 +60,8 @@ expect_equal(run("damaged", "drafts")[0], 0)
 
 for name, (file, contents, _) in zip(names, DAMAGE):
     make_export(f"damaged/{name}", **{file: contents})
-code, output, errors = run("damaged", "drafts")
-expect_equal((code, output), (2, "sound: pass\n"))
-for name, (file, _, message), error in zip(names, DAMAGE, errors.splitlines(), strict=True):
-    expect_equal(error, f"guardband: {name}: {file}.csv{message}")
-    expect_equal(Path(f"drafts/{name}.txt").read_text().splitlines()[3:], [f"{'Not assessed':28}{file}.csv{message}"])
+reasons = {name: f"{file}.csv{message}" for name, (file, _, message) in zip(names, DAMAGE)}
+expect_refusals("damaged", reasons, "sound: pass\n")
 
 make_export("pipe/a")
 os.remove("pipe/a/readings.csv")

@@ -24,5 +24,14 @@ def run(exports, drafts, target="0.02", **options):
     return done.returncode, done.stdout, done.stderr
 
 
+def expect_refusals(exports, reasons, output=""):
+    """Runs a folder of exports. `reasons` maps the name of each that has to be refused to its reason."""
+    code, printed, errors = run(exports, "drafts")
+    expect_equal((code, printed), (2, output))
+    for (name, reason), error in zip(sorted(reasons.items()), errors.splitlines(), strict=True):
+        expect_equal(error, f"guardband: {name}: {reason}")
+        expect_equal(Path(f"drafts/{name}.txt").read_text("utf-8").splitlines()[3:], [f"{'Not assessed':28}{reason}"])
+
+
 def expect_equal(actual, expected):
     assert actual == expected, f"expected {expected!r}, but got {actual!r}"

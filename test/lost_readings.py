@@ -25,6 +25,16 @@ def with_stray_quotes():
     return draw_table(["", "warm", '"', '"', '3/4"', '"warm'])
 
 
+def with_stray_quotes_in_uneven_rows():
+    """Any row, even the header, has any number of notes on either side of its two real cells."""
+    def row(cells):
+        before, after = [rng.choices(["", "warm", '"', '3/4"', '"warm'], k=rng.randint(0, most)) for most in [1, 2]]
+        return ",".join([*before, *cells, *after]) + rng.choice(["\n", "\r\n", "\r"])
+
+    readings = [f"1500.0{number}" for number in range(rng.randint(1, 3))]
+    return row(["quantity", "reading"]) + "".join(row(["R", reading]) for reading in readings), readings
+
+
 def with_zeroed_stretch():
     text, readings = draw_table(["9:00", "warm"])
     start, end = sorted(rng.choices(range(len(text) + 1), k=2))
@@ -49,3 +59,4 @@ def check(spoiled, count):
 
 check(with_stray_quotes, 2000)
 check(with_zeroed_stretch, 1000)
+check(with_stray_quotes_in_uneven_rows, 2000)
