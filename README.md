@@ -30,7 +30,7 @@ A reading is **pass** inside the acceptance limits, **fail** outside the toleran
 The probability is the chance that a unit is both out of tolerance and passed, for a normal population that's centered in the tolerance. NOTES.md lists these assumptions.
 
 ## The exports
-Each folder inside the one that you name is one instrument's export. It has three CSV files in UTF-8, each with a header row. testdata/exports has samples.
+Each folder inside the one that you name is one instrument's export. It has three CSV files in UTF-8, each with a header row. A cell may be quoted, but can't have a line break in it. testdata/exports has samples.
 
 | File | Columns | Rows |
 |-|-|-|

@@ -123,39 +123,41 @@ def _deviation(place, row, column):
 
 def _read_rows(folder, name, columns):
     """Yields each row's line number, and a dict of its trimmed cells in the given columns."""
-    reader = csv.reader(io.StringIO(_read_text(folder, name), newline=""), strict=True)
-    rows = _filled_rows(name, reader)
+    rows = _filled_rows(name, _read_text(folder, name))
+    _, header = next(rows, (0, []))
+    header = [cell.strip() for cell in header]
+    for column in columns:
+        if header.count(column) != 1:
+            raise BenchError(f"{name}: expected exactly one column named {column}")
+    positions = {column: header.index(column) for column in columns}
+
+    for line, cells in rows:
+        # An extra cell may be the rest of a number that was written with a decimal comma.
+        if len(cells) != len(header):
+            raise BenchError(f"{name}, line {line}: expected {len(header)} cells, not {len(cells)}")
+        yield line, {column: cells[at].strip() for column, at in positions.items()}
+
+
+def _filled_rows(name, text):
+    """Yields the line number and the cells of each row that isn't blank. A row is always one line."""
+    reader = csv.reader(io.StringIO(text, newline=""), strict=True)
+    line = 1
     try:
-        header = [cell.strip() for cell in next(rows, [])]
-        for column in columns:
-            if header.count(column) != 1:
-                raise BenchError(f"{name}: expected exactly one column named {column}")
-        positions = {column: header.index(column) for column in columns}
-
-        for cells in rows:
-            # An extra cell may be the rest of a number that was written with a decimal comma.
-            if len(cells) != len(header):
-                raise BenchError(f"{name}, line {reader.line_num}: expected {len(header)} cells, not {len(cells)}")
-            yield reader.line_num, {column: cells[at].strip() for column, at in positions.items()}
+        for cells in reader:
+            _check_one_line(name, line, reader.line_num)
+            if any(map(str.strip, cells)):
+                yield line, cells
+            line += 1
     except csv.Error as error:
-        raise BenchError(f"{name}, line {reader.line_num}: {error}") from error
+        _check_one_line(name, line, reader.line_num)
+        raise BenchError(f"{name}, line {line}: {error}") from error
 
 
-def _filled_rows(name, reader):
-    previous_line = 0
-    for cells in reader:
-        if reader.line_num > previous_line + 1 and _could_hide_row(cells):
-            raise BenchError(f"{name}, line {reader.line_num}: a quoted cell runs over a line break, and may hide a row")
-        previous_line = reader.line_num
-        if any(map(str.strip, cells)):
-            yield cells
-
-
-def _could_hide_row(cells):
+def _check_one_line(name, first_line, last_line):
     # Stray quotes on two lines, such as ditto marks, are valid CSV for one cell. That joins the
-    # rows into one, and the reading that's lost could be the one that fails. The joined row has
-    # a whole row's commas to spare, but further quotes may have put some of them in other cells.
-    return sum(cell.count(",") for cell in cells) >= len(cells) - 1
+    # rows into one, and the reading that's lost could be the one that fails.
+    if last_line > first_line:
+        raise BenchError(f"{name}, line {first_line}: a quoted cell runs over a line break, and may hide a row")
 
 
 def _read_text(folder, name):

@@ -8,7 +8,7 @@ from lab import INSTRUMENT, QUANTITIES, QUANTITY_HEADER, READING_HEADER, expect_
 # A byte-order mark, CR LF, spaces, quotes, blank rows and extra columns in another order are fine.
 make_export("untidy/a", readings='\ufefftime, reading ,quantity\r\n\r\n9:00, 1500.031 ,"R"\r\n,,\r\n')
 make_export("untidy/b", readings="\n , \n" + READING_HEADER + "R,1500\n")
-make_export("untidy/c", readings='quantity,reading,note\nR,1500,"warm,\nthen cold"\nR,1500,"a, b, c"\n')
+make_export("untidy/c", readings='quantity,reading,note\nR,1500,"warm, then cold"\nR,1500,"a, b, c"\n')
 make_export(os.fsdecode(b"untidy/caf\xe9"))
 make_export("untidy/.hidden", readings="")
 Path("untidy/notes.txt").write_text("not an export")
@@ -43,11 +43,17 @@ DAMAGE = [
     ("readings", READING_HEADER + "R,\n", f", line 2: reading {NOT_A_NUMBER}"),
     ("readings", "quantity,reading,reading\nR,1500,1600\n", ": expected exactly one column named reading"),
     # Two ditto marks, or other stray quotes, make one cell of all that's between them.
-    ("readings", 'quantity,reading,note\nR,1500,"\nR,1600,"\n', f", line 3: {HIDDEN_ROW}"),
-    ("readings", 'note,quantity,reading\r",R,1600\r",R,1500\r', f", line 3: {HIDDEN_ROW}"),
-    ("readings", 'quantity,reading,"note\nR,1600,3/4"\nR,1500,\n', f", line 2: {HIDDEN_ROW}"),
-    ("readings", 'quantity,reading,operator,fixture,note\nR,1500,jo,",warm\nR,1600,",","\n', f", line 3: {HIDDEN_ROW}"),
+    ("readings", 'quantity,reading,note\nR,1500,"\nR,1600,"\n', f", line 2: {HIDDEN_ROW}"),
+    ("readings", 'note,quantity,reading\r",R,1600\r",R,1500\r', f", line 2: {HIDDEN_ROW}"),
+    ("readings", 'quantity,reading,"note\nR,1600,3/4"\nR,1500,\n', f", line 1: {HIDDEN_ROW}"),
+    ("readings", 'quantity,reading,operator,fixture,note\nR,1500,jo,",warm\nR,1600,",","\n', f", line 2: {HIDDEN_ROW}"),
     ("readings", 'quantity,reading,operator,note\nR,1500.01,jo,"warm\nR,1600,"\n', f", line 2: {HIDDEN_ROW}"),
+    ("readings", 'quantity,reading,note\nR,1500,"warm,\nthen cold"\nR,1500,"a, b, c"\n', f", line 2: {HIDDEN_ROW}"),
+    # The reason is the same if the quote is never closed, is closed badly, or makes too long a cell.
+    *[
+        ("readings", 'quantity,reading,note\n\nR,1500,"warm\n' + rest, f", line 3: {HIDDEN_ROW}")
+        for rest in ["R,1600,\n", 'R,1600,"cold"\n', "R,1600,\n" * 20000 + '"\n']
+    ],
     # The station lost power before its 9:01 reading was on the disk, and then carried on.
     ("readings", "time,quantity,reading\n9:00,R,1500\n" + "\0" * 12 + "9:02,R,1500\n", f": {ZERO_BYTES}"),
 ]
