@@ -10,6 +10,11 @@ READING_HEADER = "quantity,reading\n"
 READINGS = READING_HEADER + "R,1500.031\n"
 
 
+def counted(count):
+    """Returns an instrument.csv that states a count of readings."""
+    return f"model,serial,date,reading_count\nSR-1500,88,2027-01-06,{count}\n"
+
+
 def make_export(folder, instrument=INSTRUMENT, quantities=QUANTITIES, readings=READINGS):
     """Makes an export that passes, unless it's given other contents for a file."""
     Path(folder).mkdir(parents=True, exist_ok=True)
