@@ -12,7 +12,7 @@ import re
 import stat
 from collections import namedtuple
 
-Export = namedtuple("Export", "model serial date quantities")
+Export = namedtuple("Export", "model serial date reading_count quantities")
 Quantity = namedtuple("Quantity", "line name unit lower upper resolution uncertainty spread readings")
 Reading = namedtuple("Reading", "line text")
 
@@ -43,7 +43,7 @@ def list_exports(folder):
 
 def read_export(folder):
     """Reads one instrument's export folder. Links may lead anywhere in the folder above it."""
-    instruments = [row for _, row in _read_rows(folder, "instrument.csv", INSTRUMENT_COLUMNS)]
+    instruments = [row for _, row in _read_rows(folder, "instrument.csv", INSTRUMENT_COLUMNS, ["reading_count"])]
     if len(instruments) != 1:
         raise BenchError("instrument.csv: expected exactly one instrument")
 
@@ -53,7 +53,8 @@ def read_export(folder):
             raise BenchError(f"readings.csv, line {line}: that quantity isn't in quantities.csv")
         quantities[row["quantity"]].readings.append(Reading(line, row["reading"]))
 
-    return Export(quantities=list(quantities.values()), **instruments[0])
+    [row] = instruments
+    return Export(row["model"], row["serial"], row["date"], row.get("reading_count"), list(quantities.values()))
 
 
 def write_draft(folder, name, text):
@@ -121,11 +122,12 @@ def _deviation(place, row, column):
     return float(text)
 
 
-def _read_rows(folder, name, columns):
-    """Yields each row's line number, and a dict of its trimmed cells in the given columns."""
+def _read_rows(folder, name, required, optional=()):
+    """Yields each row's line number, and a dict of its trimmed cells in those of the columns that it has."""
     rows = _filled_rows(name, _read_text(folder, name))
     _, header = next(rows, (0, []))
     header = [cell.strip() for cell in header]
+    columns = [*required, *(column for column in optional if column in header)]
     for column in columns:
         if header.count(column) != 1:
             raise BenchError(f"{name}: expected exactly one column named {column}")

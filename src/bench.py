@@ -26,7 +26,8 @@ def read_export(exports, name):
     with errors_as_problems():
         export = benchcert.read_export(os.path.join(convert_path(exports), os.fsdecode(name)))
 
-    return Export(export.model, export.serial, export.date, [convert_quantity(each) for each in export.quantities])
+    quantities = [convert_quantity(each) for each in export.quantities]
+    return Export(export.model, export.serial, export.date, export.reading_count, quantities)
 
 
 def write_draft(drafts, name, text):

@@ -5,7 +5,13 @@ import grants
 // One name in a folder. It's bytes, since a station may not write its names in UTF-8.
 pub type Name = List<u8> where not it.is_empty() and it[0] != '.' and not it.has('/')
 
-pub data Export { model: Text, serial: Text, date: Text, quantities: List<ExportedQuantity> }
+pub data Export {
+  model: Text,
+  serial: Text,
+  date: Text,
+  reading_count: Text?,  // as the station wrote it, or none if there's no such column
+  quantities: List<ExportedQuantity>,
+}
 
 // The exact numbers cross as the text that the station wrote. `line` is for messages.
 pub data ExportedQuantity {

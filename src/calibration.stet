@@ -56,6 +56,13 @@ pub spec fn is_in_tolerance(exported: ExportedQuantity) -> Bool {
   }
 }
 
+// Says that the text is this count, in the digits 0 to 9 alone.
+pub spec fn spells(text: Str, count: Int) -> Bool {
+  text.size > 0
+    and every byte in text.bytes { '0' <= byte <= '9' }
+    and value_of_digits(text.bytes, 10) == count
+}
+
 // One bad number fails the whole export, since a verdict without it could be a wrong pass.
 pub fn Calibration.of(found: Export, target: Number) -> Calibration {
   // **Nothing lost.** It has the export's quantities and readings, in order, and no others.
@@ -72,6 +79,11 @@ pub fn Calibration.of(found: Export, target: Number) -> Calibration {
   claim if succeeds {
     (result.verdict() == :failed)
       == any exported in found.quantities { not is_in_tolerance(exported) }
+  }
+
+  // **No lost reading.** If the station states a count, exactly that many readings are assessed.
+  claim if succeeds and found.reading_count is some(stated) {
+    spells(stated, result.assessments.sum(assessment => assessment.measurement.readings.size))
   }
 
   // **No needless refusal.** It fails only for a bad number.

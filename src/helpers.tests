@@ -30,5 +30,11 @@ pub fn resistor_export(uncertainty: F64 = 0.04, spread: F64 = 0.12) -> Export {
     readings: [ExportedReading { line: 2, text: "+1.500031E+03" }],
   }
 
-  Export { model: "SR-1500 resistor", serial: "88", date: "2027-01-06", quantities: [resistance] }
+  Export {
+    model: "SR-1500 resistor",
+    serial: "88",
+    date: "2027-01-06",
+    reading_count: none,
+    quantities: [resistance],
+  }
 }

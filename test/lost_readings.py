@@ -1,9 +1,9 @@
 #!/usr/bin/env python3
-"""If stray quotes or zero bytes spoil an export, it's refused or its draft has every reading."""
+"""If stray quotes, zero bytes or lost lines spoil an export, it's refused or its draft has every reading."""
 import random
 from pathlib import Path
 
-from lab import expect_equal, make_export, run
+from lab import INSTRUMENT, counted, expect_equal, make_export, run
 
 rng = random.Random(14253)
 
@@ -41,10 +41,18 @@ def with_zeroed_stretch():
     return text[:start] + "\0" * (end - start) + text[end:], readings
 
 
-def check(spoiled, count):
+def with_lost_or_repeated_lines():
+    text, readings = draw_table(["9:00", "warm"])
+    lines = text.splitlines(keepends=True)
+    end, start = rng.choices(range(len(lines) + 1), k=2)
+    return "".join(lines[:end] + lines[start:]), readings
+
+
+def check(spoiled, count, is_counted=False):
     exports = {f"{number:04}": spoiled() for number in range(count)}
-    for name, (text, _) in exports.items():
-        make_export(f"{spoiled.__name__}/{name}", readings=text)
+    for name, (text, readings) in exports.items():
+        instrument = counted(len(readings)) if is_counted else INSTRUMENT
+        make_export(f"{spoiled.__name__}/{name}", instrument=instrument, readings=text)
 
     code, output, errors = run(spoiled.__name__, "drafts")
     assessed = [line.split(":")[0] for line in output.splitlines()]
@@ -60,3 +68,4 @@ def check(spoiled, count):
 check(with_stray_quotes, 2000)
 check(with_zeroed_stretch, 1000)
 check(with_stray_quotes_in_uneven_rows, 2000)
+check(with_lost_or_repeated_lines, 300, is_counted=True)
