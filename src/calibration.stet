@@ -63,6 +63,14 @@ pub spec fn spells(text: Str, count: Int) -> Bool {
     and value_of_digits(text.bytes, 10) == count
 }
 
+pub spec fn is_count_right(found: Export) -> Bool {
+  if found.reading_count is some(stated) {
+    spells(stated, found.quantities.sum(exported => exported.readings.size))
+  } else {
+    true
+  }
+}
+
 // One bad number fails the whole export, since a verdict without it could be a wrong pass.
 pub fn Calibration.of(found: Export, target: Number) -> Calibration {
   // **Nothing lost.** It has the export's quantities and readings, in order, and no others.
@@ -86,9 +94,11 @@ pub fn Calibration.of(found: Export, target: Number) -> Calibration {
     spells(stated, result.assessments.sum(assessment => assessment.measurement.readings.size))
   }
 
-  // **No needless refusal.** It fails only for a bad number.
-  claim succeeds == every exported in found.quantities { is_valid(exported) }
+  // **No needless refusal.** It fails only for a bad number or a wrong count.
+  claim succeeds
+    == (is_count_right(found) and every exported in found.quantities { is_valid(exported) })
 
+  check_count(found)
   assessments = found.quantities.map(quantity => Assessment.new(measurement_of(quantity), target))
   prove every at in 0..assessments.size {
     (assessments[at].verdict() != :failed) == is_in_tolerance(found.quantities[at])
@@ -110,6 +120,23 @@ proof fn fails_out_of_tolerance(assessment: Assessment, exported: ExportedQuanti
 }
 
 pub fn Calibration.verdict(self) -> Verdict { assessment.instrument_verdict(@assessments) }
+
+// A file that's cut short at the end of a line looks whole, so only the station's count can tell.
+fn check_count(found: Export) {
+  claim succeeds == is_count_right(found)
+
+  stated = found.reading_count else return
+  if stated.is_empty() or not stated.bytes.all(byte => byte.is_digit()) {
+    fail Problem { message: "instrument.csv: reading_count has to be written in the digits 0 to 9" }
+  }
+
+  count = found.quantities.sum(exported => exported.readings.size)
+  if stated.parse_digits(10) != some(count) {
+    fail Problem {
+      message: "instrument.csv: reading_count is {stated}, but readings.csv has {count}",
+    }
+  }
+}
 
 fn measurement_of(exported: ExportedQuantity) -> Measurement {
   claim succeeds == is_valid(exported)
