@@ -1,11 +1,15 @@
 // Turns what Python read from an export into exact numbers, and assesses each quantity.
+import unicode
 import ./acceptance { Quantity }
 import ./assessment { Assessment, Measurement, Reading, Verdict }
 import ./bench { Export, ExportedQuantity, ExportedReading, Problem }
 import ./number { Number }
 import ./risk { Deviation }
 
-pub data Calibration { model: Text, serial: Text, date: Text, assessments: List<Assessment> }
+// Text that isn't blank once trimmed.
+pub type Filled = Text where not unicode.trim(it).is_empty()
+
+pub data Calibration { model: Filled, serial: Filled, date: Filled, assessments: List<Assessment> }
 
 // Says that this is the export's instrument, with each of its quantities held to the target.
 pub spec fn Calibration.is_of(self, found: Export, target: Number) -> Bool {

@@ -17,6 +17,11 @@ pub fn of(export_name: Str, calibration: Calibration) -> Text {
   claim result.contains(field("Instrument verdict", calibration.verdict().word))
   claim result.contains(sections(calibration.assessments))
 
+  // **Named instrument.** It has the model, the serial and the date, which can't be blank.
+  claim result.contains(field("Model", calibration.model))
+  claim result.contains(field("Serial", calibration.serial))
+  claim result.contains(field("Date", calibration.date))
+
   var text = "{title}\n\n"
   text.add(field("Export", export_name))
   text.add(field("Model", calibration.model))
