@@ -1,7 +1,6 @@
 # Notes
 
 ## Open questions about the spec
-7. **Should a certificate need a model, a serial and a date?** They're copied as written, so an instrument with none of them can pass. The alternative is to refuse its export.
 8. **How large can an export be?** There's no limit, and each reading takes about 200 bytes of memory, even if the draft then turns out to be too large. A file of gigabytes could use all of the machine's, and end the run. A limit on a file's size would refuse just that export.
 
 ## Rules that must always hold
@@ -14,6 +13,7 @@
 7. The command never removes anything among the exports.
 8. Each line of readings.csv, other than the header and blank rows, is a reading in the draft, or else the export is refused.
 9. An export that states a count gets a verdict only if its draft has exactly that many readings.
+10. No draft has a verdict without a model, a serial and a date.
 
 ## Other rules
 - The false-accept probability is the population's joint one: the chance that a unit picked at random is both out of tolerance and passed (JCGM 106's global consumer's risk). It isn't the chance that one passed unit is bad, which can be much higher.
@@ -28,6 +28,7 @@
 - Cells are trimmed, and blank rows and other columns are ignored. So are plain files and hidden folders among the exports.
 - An export is refused whole for any bad number, repeated or unknown quantity, row with the wrong number of cells, or cell of over 131,072 characters. It's also refused if a file doesn't end with a line break or has a zero byte in it, since a reading may have been cut short or lost, or if a link leads out of the exports.
 - An export is refused if any cell of its files has a line break (LF, CR or CRLF), even in a header, an unused column or a blank row. The reason names the file and the line where that row begins.
+- The reason for a blank model, serial or date names that column. Trimming removes only white space, so any other text, even a zero-width character, is copied as written. The date's form isn't checked.
 - A `reading_count` that's blank, has anything but the digits 0 to 9, or is in two columns refuses the export, with `reading_count` in the reason. So does one that's too high or too low, and then the reason has both numbers.
 - The draft for the export NAME is NAME.txt, and each run replaces it whole. A refused export, or one whose draft would be over 16 MiB, gets a draft that gives the reason and no verdict. If a draft can't be saved, the old one is removed, or else the error says that it's still there. The other exports go ahead. A draft whose export is gone is left alone. A run that's killed leaves the old drafts of the exports that it hadn't reached, and may leave a hidden .tmp file.
 - If the verdicts can't be printed, as after `| head`, every draft is still written, and the exit code is 2.

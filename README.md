@@ -38,6 +38,8 @@ Each folder inside the one that you name is one instrument's export. It has thre
 | quantities.csv | `quantity`, `unit`, `lower`, `upper`, `resolution`, `standard_uncertainty`, `spread` | one for each quantity |
 | readings.csv | `quantity`, `reading` | one for each reading |
 
+`model`, `serial` and `date` are copied as written. If one is blank, the export is refused.
+
 `lower` and `upper` are the tolerance limits, and `resolution` is the smallest step between two readings. `standard_uncertainty` is for k = 1. `spread` is the standard deviation of the units' true values, which are taken to be normal and centered in the tolerance. No uncertainty is subtracted from it, so if you give the spread of past readings instead, the stated probability can be too low. All are required, and are in the quantity's unit.
 
 `reading_count` is the number of readings in readings.csv, over all quantities, not counting the header or blank rows. Write it in the digits 0 to 9, with leading zeros if you like. If it's wrong, the export is refused.
@@ -54,7 +56,8 @@ The proofs start at what the Python module returns, and end at what's printed an
 - A number has exactly the value of its sign, digits and exponent, is compared exactly, and is refused for its size only if it has too many digits. The standard library splits the text into those parts, and which spellings it takes is only tested. Uncertainties and spreads are floats.
 - Every quantity and reading that Python returns is assessed, with each column in its place, against the target on the command line. If one has a bad number, the export is refused whole. An instrument that's assessed fails exactly when one of those readings is out of tolerance.
 - If Python returns a `reading_count`, the export is assessed only if that's all digits, and is exactly the number of readings that are assessed. Finding the column is only tested.
-- A draft has the instrument's verdict, each quantity's acceptance limits and verdict, and a line for each reading with its verdict. How a line, a verdict or a limit is written out is only tested, as are the draft's other lines.
+- An instrument gets a verdict only if its model, serial and date aren't blank once trimmed.
+- A draft has the instrument's model, serial, date and verdict, each quantity's acceptance limits and verdict, and a line for each reading with its verdict. How a line, a verdict or a limit is written out is only tested, as are the draft's other lines.
 - Every export that Python lists is tried. The verdict that's printed for it is its instrument's, and is printed only once Python says that its draft is saved. For a refused export, Python is asked to save a draft that gives the reason. That a sound export always gets a verdict is only tested, as is how its line is written out.
 - Once the exports are listed, the exit code is 2 if any had a problem or a verdict couldn't be printed, or else 0 if all passed, or else 1. A run that's refused before that, or finds no exports, exits with 2.
 

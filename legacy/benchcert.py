@@ -44,7 +44,10 @@ def list_exports(folder):
 def read_export(folder):
     """Reads one instrument's export folder. Links may lead anywhere in the folder above it."""
     instruments = [row for _, row in _read_rows(folder, "instrument.csv", INSTRUMENT_COLUMNS, ["reading_count"])]
-    if len(instruments) != 1:
+    # A row with all of its cells blank has been skipped, like any other blank row.
+    if not instruments:
+        raise BenchError("instrument.csv: expected exactly one instrument, with a model, a serial and a date")
+    if len(instruments) > 1:
         raise BenchError("instrument.csv: expected exactly one instrument")
 
     quantities = _read_quantities(folder)

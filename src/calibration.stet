@@ -60,6 +60,12 @@ pub spec fn is_in_tolerance(exported: ExportedQuantity) -> Bool {
   }
 }
 
+pub spec fn is_identified(found: Export) -> Bool {
+  unicode.trim(found.model).size > 0
+    and unicode.trim(found.serial).size > 0
+    and unicode.trim(found.date).size > 0
+}
+
 // Says that the text is this count, in the digits 0 to 9 alone.
 pub spec fn spells(text: Str, count: Int) -> Bool {
   text.size > 0
@@ -98,11 +104,17 @@ pub fn Calibration.of(found: Export, target: Number) -> Calibration {
     spells(stated, result.assessments.sum(assessment => assessment.measurement.readings.size))
   }
 
-  // **No needless refusal.** It fails only for a bad number or a wrong count.
+  // **No needless refusal.** It fails only for a blank identity, a wrong count or a bad number.
   claim succeeds
-    == (is_count_right(found) and every exported in found.quantities { is_valid(exported) })
+    == (is_identified(found)
+      and is_count_right(found)
+      and every exported in found.quantities { is_valid(exported) })
 
+  model = Filled.of(found.model) else fail blank("model")
+  serial = Filled.of(found.serial) else fail blank("serial")
+  date = Filled.of(found.date) else fail blank("date")
   check_count(found)
+
   assessments = found.quantities.map(quantity => Assessment.new(measurement_of(quantity), target))
   prove every at in 0..assessments.size {
     (assessments[at].verdict() != :failed) == is_in_tolerance(found.quantities[at])
@@ -110,7 +122,7 @@ pub fn Calibration.of(found: Export, target: Number) -> Calibration {
     fails_out_of_tolerance(assessments[at], found.quantities[at])
   }
 
-  Calibration { model: found.model, serial: found.serial, date: found.date, assessments }
+  Calibration { model, serial, date, assessments }
 }
 
 proof fn fails_out_of_tolerance(assessment: Assessment, exported: ExportedQuantity) {
@@ -169,6 +181,8 @@ fn reading_of(exported: ExportedReading) -> Reading {
   Reading.read(exported.text)
     else fail not_a_number("readings.csv, line {exported.line}", "reading")
 }
+
+fn blank(column: Str) -> Problem { Problem { message: "instrument.csv: {column} is blank" } }
 
 fn not_a_number(place: Str, column: Str) -> Problem {
   rule = "a decimal number, with at most {number.places} digits on each side of the point"
