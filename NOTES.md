@@ -1,7 +1,7 @@
 # Notes
 
 ## Open questions about the spec
-8. **How large can an export be?** There's no limit, and each reading takes about 200 bytes of memory, even if the draft then turns out to be too large. A file of gigabytes could use all of the machine's, and end the run. A limit on a file's size would refuse just that export.
+None.
 
 ## Rules that must always hold
 1. Acceptance limits lie within the tolerance limits, and the lower never exceeds the upper.
@@ -30,6 +30,7 @@
 - An export is refused if any cell of its files has a line break (LF, CR or CRLF), even in a header, an unused column or a blank row. The reason names the file and the line where that row begins.
 - The reason for a blank model, serial or date names that column. Trimming removes only white space, so any other text, even a zero-width character, is copied as written. The date's form isn't checked.
 - A `reading_count` that's blank, has anything but the digits 0 to 9, or is in two columns refuses the export, with `reading_count` in the reason. So does one that's too high or too low, and then the reason has both numbers.
+- A file of over 16 MiB refuses its export promptly and in little memory, whatever else is wrong with it. The reason names the file and has `16 MiB`.
 - The draft for the export NAME is NAME.txt, and each run replaces it whole. A refused export, or one whose draft would be over 16 MiB, gets a draft that gives the reason and no verdict. If a draft can't be saved, the old one is removed, or else the error says that it's still there. The other exports go ahead. A draft whose export is gone is left alone. A run that's killed leaves the old drafts of the exports that it hadn't reached, and may leave a hidden .tmp file.
 - If the verdicts can't be printed, as after `| head`, every draft is still written, and the exit code is 2.
 - The exports and the drafts folder can't be inside each other. A missing drafts folder is created, even if it's then refused. So `--drafts EXPORTS/new` leaves an empty folder, which later runs report as a bad export until someone removes it.

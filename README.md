@@ -30,7 +30,7 @@ A reading is **pass** inside the acceptance limits, **fail** outside the toleran
 The probability is the chance that a unit is both out of tolerance and passed, for a normal population that's centered in the tolerance. NOTES.md lists these assumptions.
 
 ## The exports
-Each folder inside the one that you name is one instrument's export. It has three CSV files in UTF-8, each with a header row. A cell may be quoted, but can't have a line break in it. testdata/exports has samples.
+Each folder inside the one that you name is one instrument's export. It has three CSV files in UTF-8, each with a header row, and each of at most 16 MiB (16,777,216 bytes). A cell may be quoted, but can't have a line break in it. testdata/exports has samples.
 
 | File | Columns | Rows |
 |-|-|-|
@@ -68,5 +68,5 @@ The proofs start at what the Python module returns, and end at what's printed an
 
 **Only tested**
 - The probability, against high-precision values, two other ways of integrating and a simulated lab. So is that it falls as the limits narrow, which makes the chosen limits the widest that meet the target.
-- The Python module: that it finds every export, returns every row, refuses damaged files and links that lead out, and saves each draft whole or else removes the old one. Also that an exception in it spoils only one export.
+- The Python module: that it finds every export, returns every row, refuses damaged or oversized files, line breaks in cells and links that lead out, and saves each draft whole or else removes the old one. Also that an exception in it spoils only one export.
 - That the exports and the drafts folder aren't inside each other, and the messages for problems.

@@ -20,6 +20,9 @@ INSTRUMENT_COLUMNS = ["model", "serial", "date"]
 QUANTITY_COLUMNS = ["quantity", "unit", "lower", "upper", "resolution", "standard_uncertainty", "spread"]
 READING_COLUMNS = ["quantity", "reading"]
 
+MAX_FILE_MIB = 16
+MAX_FILE_BYTES = MAX_FILE_MIB << 20
+
 # float() also takes underscores, "nan" and other scripts' digits.
 DECIMAL = re.compile(r"[+-]?([0-9]+(\.[0-9]*)?|\.[0-9]+)([eE][+-]?[0-9]+)?")
 
@@ -43,6 +46,11 @@ def list_exports(folder):
 
 def read_export(folder):
     """Reads one instrument's export folder. Links may lead anywhere in the folder above it."""
+    # The sizes come first, so that nothing is parsed only to be refused for a later file's size.
+    for name in ["instrument.csv", "quantities.csv", "readings.csv"]:
+        with contextlib.suppress(OSError):  # That's reported when the file is read.
+            _check_size(name, os.path.getsize(os.path.join(folder, name)))
+
     instruments = [row for _, row in _read_rows(folder, "instrument.csv", INSTRUMENT_COLUMNS, ["reading_count"])]
     # A row with all of its cells blank has been skipped, like any other blank row.
     if not instruments:
@@ -175,8 +183,11 @@ def _read_text(folder, name):
         # Opening a named pipe would wait forever.
         if not stat.S_ISREG(mode):
             raise BenchError(f"{name}: it isn't a plain file")
-        with open(path, encoding="utf-8-sig", newline="") as file:
-            text = file.read()
+        # A station that's still writing may have added any amount since the size was checked.
+        with open(path, "rb") as file:
+            contents = file.read(MAX_FILE_BYTES + 1)
+        _check_size(name, len(contents))
+        text = contents.decode("utf-8-sig")
     except OSError as error:
         raise BenchError(f"{name}: {error.strerror}") from error
     except UnicodeDecodeError as error:
@@ -189,6 +200,11 @@ def _read_text(folder, name):
     if not text.endswith(("\n", "\r")):
         raise BenchError(f"{name}: it doesn't end with a line break, so it may have been cut short")
     return text
+
+
+def _check_size(name, size):
+    if size > MAX_FILE_BYTES:
+        raise BenchError(f"{name}: it's over {MAX_FILE_MIB} MiB")
 
 
 def _is_within(path, folder):
