@@ -1,7 +1,7 @@
 # Notes
 
 ## Open questions about the spec
-None.
+1. **Should an export be refused as soon as its draft is sure to be too large?** A file within 16 MiB is read and assessed whole, and can still be costly. One with 4 million readings takes about 23 s and up to 1.8 GB before its draft is refused. Each quantity takes about 1.3 ms, so a quantities.csv at the limit would take over 10 minutes.
 
 ## Rules that must always hold
 1. Acceptance limits lie within the tolerance limits, and the lower never exceeds the upper.
