@@ -1,11 +1,11 @@
 # Notes
 
 ## Open questions about the spec
-1. **Should an export be refused as soon as its draft is sure to be too large?** A file within 16 MiB is read and assessed whole, and can still be costly. One with 4 million readings takes about 23 s and up to 1.8 GB before its draft is refused. Each quantity takes about 1.3 ms, so a quantities.csv at the limit would take over 10 minutes.
+1. **Is an empty folder that a refused run adds to the history acceptable?** Python's sandbox creates a missing drafts folder before the command can check it. So `--history past --drafts past/new` is refused, but leaves the empty folder past/new, which later runs report as a bad past export. The command doesn't remove it, as you ruled for the exports, since it can't tell it from one that a station has just made.
 
 ## Rules that must always hold
 1. Acceptance limits lie within the tolerance limits, and the lower never exceeds the upper.
-2. The false-accept probability at the chosen limits is at most the target, or else the quantity is reported as unable to meet it.
+2. For the population that the draft describes, the false-accept probability at the chosen limits is at most the target. Or else no reading of that quantity passes, and it's reported as unable to meet the target, or as having too little history.
 3. A reading is marked pass only when it lies inside its acceptance limits.
 4. Readings are parsed exactly from their decimal text, and are never rounded toward passing.
 5. An instrument passes only when every quantity has been read, and every reading passes.
@@ -14,17 +14,19 @@
 8. Each line of readings.csv, other than the header and blank rows, is a reading in the draft, or else the export is refused.
 9. An export that states a count gets a verdict only if its draft has exactly that many readings.
 10. No draft has a verdict without a model, a serial and a date.
+11. A calibration's own readings never change its own acceptance limits.
+12. Nothing in the history is changed or removed.
 
 ## Other rules
 - The false-accept probability is the population's joint one: the chance that a unit picked at random is both out of tolerance and passed (JCGM 106's global consumer's risk). It isn't the chance that one passed unit is bad, which can be much higher.
-- The spread is the standard deviation of the units' true values, which are normal and centered in the tolerance. No measurement uncertainty is subtracted from it. The stated probability can be too low for a population that's off center, or a station that cuts digits off in place of rounding. One-sided tolerances aren't supported.
+- A stated spread is the standard deviation of the units' true values, which are normal and centered in the tolerance. No measurement uncertainty is subtracted from it, or from one that's learned from history. With a stated spread, the probability can be too low for a population that's off center. It can always be too low for a station that cuts digits off in place of rounding. One-sided tolerances aren't supported.
 - One target covers the run, and each quantity meets it separately. An instrument's risk over all of its quantities can be higher.
 - Each quantity has to state its resolution. It's unable to meet the target when even the narrowest limits, in steps of that, miss it.
 - Limits include their ends. The guard band is the same on both sides, and is a whole number of steps of the resolution.
 - A reading on a limit may have been rounded from half a step beyond it, and the probability counts that.
 - The probability is rounded up to four significant digits, and to at least 1e-100 and at most 1, before it's compared with the target. A target is above 0 and below 1.
 - Each reading is judged by itself, and never averaged. A quantity or an instrument has the worst verdict of its parts. A quantity with no readings is indeterminate.
-- Numbers have a decimal point and may have an exponent. A limit, resolution, reading or target that's written with more than 100 digits on either side of the point, counting the exponent, is refused. An uncertainty or a spread is read as the nearest float, and is from 1e-100 to 1e100. A tolerance's lower limit is below its upper.
+- Numbers have a decimal point and may have an exponent. A limit, resolution, reading or target that's written with more than 100 digits on either side of the point, counting the exponent, is refused. An uncertainty or a stated spread is read as the nearest float, and is from 1e-100 to 1e100. A tolerance's lower limit is below its upper.
 - Cells are trimmed, and blank rows and other columns are ignored. So are plain files and hidden folders among the exports.
 - An export is refused whole for any bad number, repeated or unknown quantity, row with the wrong number of cells, or cell of over 131,072 characters. It's also refused if a file doesn't end with a line break or has a zero byte in it, since a reading may have been cut short or lost, or if a link leads out of the exports.
 - An export is refused if any cell of its files has a line break (LF, CR or CRLF), even in a header, an unused column or a blank row. The reason names the file and the line where that row begins.
@@ -34,3 +36,10 @@
 - The draft for the export NAME is NAME.txt, and each run replaces it whole. A refused export, or one whose draft would be over 16 MiB, gets a draft that gives the reason and no verdict. If a draft can't be saved, the old one is removed, or else the error says that it's still there. The other exports go ahead. A draft whose export is gone is left alone. A run that's killed leaves the old drafts of the exports that it hadn't reached, and may leave a hidden .tmp file.
 - If the verdicts can't be printed, as after `| head`, every draft is still written, and the exit code is 2.
 - The exports and the drafts folder can't be inside each other. A missing drafts folder is created, even if it's then refused. So `--drafts EXPORTS/new` leaves an empty folder, which later runs report as a bad export until someone removes it.
+- With `--history`, a quantity's values are chosen in this order. Take the past exports of the same model that have a reading for the same quantity, unit and tolerance limits, comparing trimmed text exactly and limits by value. Leave out those with both the assessed export's serial and its date. Of those that share a serial and a date, keep the first by folder name. Take each one's first reading. Leave out a value that's further outside the tolerance than the tolerance is wide.
+- So a second export with the same serial and date counts for a quantity that the first didn't read, but doesn't stand in for a value that's too far out. Folder names go by character code, so `B` is before `a`, and `10` before `9`. Dates aren't put in order, so a later calibration counts too.
+- With 20 values or more, the population is normal, with their mean and sample standard deviation, and the stated spread isn't used, though a bad one still refuses the export. A learned spread under half the assessed quantity's resolution is raised to that, and the draft shows the raised one. With fewer values, the stated spread is used, centered, and is never raised.
+- A `spread` may be blank only with `--history`. If there are too few values as well, the quantity has no acceptance limits, and that isn't an error.
+- A learned mean and spread are shown with two more places than the limits, rounded to nearest with halves away from zero. A mean that rounds to zero has no sign. The probability uses them unrounded.
+- A past export that would be refused for its files is left out whole, so it doesn't hide a later one with its serial and date. It's reported once, as `history: NAME: reason`, and the run goes on and exits with 2. If the history is EXPORTS itself, it's also reported as an export. The cap on drafts doesn't apply to a past export, and its links can't lead out of the history.
+- If the history can't be listed, or either it or the drafts folder is inside the other, no draft is written, the error has `history`, and the exit code is 2. A history with no exports is fine.
