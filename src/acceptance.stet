@@ -1,6 +1,6 @@
 // Chooses a quantity's acceptance limits, by moving both tolerance limits inward by a guard band.
 import ./number { Number }
-import ./risk { Deviation }
+import ./risk { Deviation, Population }
 
 // Both ends are included.
 pub type Limits { pub readonly lower: Number, pub readonly upper: Number }
@@ -50,13 +50,18 @@ pub fn Quantity.new(
   Quantity { tolerance: Limits { lower, upper }, resolution, spread, uncertainty }
 }
 
+pub fn Quantity.stated_population(self) -> Population {
+  half_width = @tolerance.width().float() / 2.0
+  Population { above_lower: half_width, below_upper: half_width, spread: @spread }
+}
+
 pub data Choice { guard_band: Number, limits: Limits, risk: Number }
 
 // `unable` holds the false-accept probability at the narrowest limits.
 pub type Acceptance = met(Choice) | unable(Number)
 
 // Finds the smallest guard band, in steps of the resolution, that meets the target.
-pub fn Quantity.acceptance(self, target: Number) -> Acceptance {
+pub fn Quantity.acceptance(self, population: Population, target: Number) -> Acceptance {
   // **Within tolerance.** Acceptance limits never reach beyond the tolerance limits.
   claim if result is :met(choice) {
     @tolerance.lower.value() <= choice.limits.lower.value()
@@ -67,7 +72,7 @@ pub fn Quantity.acceptance(self, target: Number) -> Acceptance {
   claim if result is :met(choice) {
     choice.limits.lower.value() == @tolerance.lower.value() + choice.guard_band.value()
       and choice.limits.upper.value() == @tolerance.upper.value() - choice.guard_band.value()
-      and choice.risk == @risk_with(choice.guard_band)
+      and choice.risk == @risk_with(population, choice.guard_band)
       and choice.risk.value() <= target.value()
   }
 
@@ -76,28 +81,32 @@ pub fn Quantity.acceptance(self, target: Number) -> Acceptance {
 
   // **No needless narrowing.** One step less would miss the target.
   claim if result is :met(choice) and choice.guard_band.value() > 0 {
-    @risk_with(choice.guard_band.minus(@resolution)).value() > target.value()
+    @risk_with(population, choice.guard_band.minus(@resolution)).value() > target.value()
   }
 
   // **No giving up early.** It's unable only if the narrowest limits miss the target.
   claim if result is :unable(least_risk) {
-    least_risk == @risk_with(@largest_guard_band()) and least_risk.value() > target.value()
+    least_risk == @risk_with(population, @largest_guard_band())
+      and least_risk.value() > target.value()
   }
 
   // The search always ends.
   claim terminates
 
   var too_little = Number.zero(), enough = @largest_guard_band()
-  if @risk_with(too_little).is_at_most(target) { return :met(@choice_with(too_little)) }
-  least_risk = @risk_with(enough)
+  if @risk_with(population, too_little).is_at_most(target) {
+    return :met(@choice_with(population, too_little))
+  }
+
+  least_risk = @risk_with(population, enough)
   if not least_risk.is_at_most(target) { return :unable(least_risk) }
 
   // The risk falls as the guard band grows, so bisect until the two ends are one step apart.
   while enough.minus(@resolution) != too_little {
     invariant 0 <= too_little.value() <= enough.value()
     invariant too_little.is_multiple_of(@resolution) and enough.is_multiple_of(@resolution)
-    invariant @risk_with(too_little).value() > target.value()
-    invariant @risk_with(enough).value() <= target.value()
+    invariant @risk_with(population, too_little).value() > target.value()
+    invariant @risk_with(population, enough).value() <= target.value()
     decreases enough.value() - too_little.value()
 
     // The ends differ by more than one step, so there's a whole step between them.
@@ -108,10 +117,14 @@ pub fn Quantity.acceptance(self, target: Number) -> Acceptance {
     }
 
     middle = too_little.plus(enough.minus(too_little).half_in_steps(@resolution))
-    if @risk_with(middle).is_at_most(target) { enough = middle } else { too_little = middle }
+    if @risk_with(population, middle).is_at_most(target) {
+      enough = middle
+    } else {
+      too_little = middle
+    }
   }
 
-  :met(@choice_with(enough))
+  :met(@choice_with(population, enough))
 }
 
 proof fn multiples_differ_by_steps(low: Int, high: Int, step: Int) {
@@ -128,30 +141,29 @@ fn Quantity.largest_guard_band(self) -> Number {
   @tolerance.width().half_in_steps(@resolution)
 }
 
-fn Quantity.choice_with(self, guard_band: Number) -> Choice {
+fn Quantity.choice_with(self, population: Population, guard_band: Number) -> Choice {
   proved require 2 * guard_band.value() <= @tolerance.upper.value() - @tolerance.lower.value()
 
   (lower, upper) = (@tolerance.lower.plus(guard_band), @tolerance.upper.minus(guard_band))
-  Choice { guard_band, limits: Limits { lower, upper }, risk: @risk_with(guard_band) }
+  Choice { guard_band, limits: Limits { lower, upper }, risk: @risk_with(population, guard_band) }
 }
 
 // A station rounds to its resolution, so a reading that's on a limit may have been measured half a
 // step beyond it. The window is therefore a step wider than the limits.
-fn Quantity.risk_with(self, guard_band: Number) -> Number {
+fn Quantity.risk_with(self, population: Population, guard_band: Number) -> Number {
   spec lower_limit = @tolerance.lower.value() + guard_band.value()
   spec upper_limit = @tolerance.upper.value() - guard_band.value()
 
   // **Half a step.** The probability is for a window that reaches half a step beyond each limit,
-  // and for this quantity's own tolerance, spread and uncertainty.
+  // and for this population and the quantity's own tolerance and uncertainty.
   claim any tolerance: Number, window: Number, both_bands: Number {
     tolerance.value() == @tolerance.upper.value() - @tolerance.lower.value()
       and window.value() == upper_limit - lower_limit + @resolution.value()
       and both_bands.value() == tolerance.value() - window.value()
       and result == risk.upper_bound(risk.Setup {
-        tolerance: tolerance.float(),
+        population,
         guard_band: both_bands.float() / 2.0,
         window: window.float(),
-        spread: @spread,
         uncertainty: @uncertainty,
       })
   }
@@ -159,10 +171,9 @@ fn Quantity.risk_with(self, guard_band: Number) -> Number {
   tolerance = @tolerance.width()
   narrowing = guard_band.plus(guard_band).minus(@resolution)
   risk.upper_bound(risk.Setup {
-    tolerance: tolerance.float(),
+    population,
     guard_band: narrowing.float() / 2.0,
     window: tolerance.minus(narrowing).float(),
-    spread: @spread,
     uncertainty: @uncertainty,
   })
 }

@@ -27,7 +27,8 @@ pub type Assessment {
   pub readonly target: Number,
   pub readonly acceptance: Acceptance,
 }
-  claim @acceptance == @measurement.quantity.acceptance(@target)
+  claim @acceptance
+    == @measurement.quantity.acceptance(@measurement.quantity.stated_population(), @target)
   claim if @acceptance is :met(choice) {
     @measurement.quantity.tolerance.lower.value() <= choice.limits.lower.value()
       and choice.limits.upper.value() <= @measurement.quantity.tolerance.upper.value()
@@ -37,7 +38,7 @@ pub type Assessment {
 pub fn Assessment.new(take measurement: Measurement, target: Number) -> Assessment {
   claim identical(result.measurement, measurement) and result.target == target
 
-  acceptance = measurement.quantity.acceptance(target)
+  acceptance = measurement.quantity.acceptance(measurement.quantity.stated_population(), target)
   Assessment { measurement, target, acceptance }
 }
 

@@ -1,6 +1,6 @@
 // The population's false-accept probability: the chance that a unit is out of tolerance, and yet
-// is measured inside the acceptance window. True values are normal and centered in the tolerance,
-// and a measurement adds a normal error.
+// is measured inside the acceptance window. True values are normal, and a measurement adds a normal
+// error.
 import big { Integer }
 import math { tau }
 import ./number { Number }
@@ -8,14 +8,20 @@ import ./number { Number }
 // A standard deviation. Its range is that of a Number, which keeps every ratio below finite.
 pub type Deviation = F64 where 1e-100 <= it <= 1e100
 
+// A spread that's worked out from Numbers can be a little beyond their range, at either end.
+pub type Spread = F64 where 1e-101 <= it <= 1e101
+
+// The mean is given by how far it's inside each tolerance limit, or outside if negative. As a float
+// of its own, it could lose the digits that tell it from the limits.
+pub data Population { above_lower: F64, below_upper: F64, spread: Spread }
+
 // `window` follows from the two fields before it. It's given anyway, since subtracting them as
 // floats could lose a narrow window altogether.
 pub data Setup {
-  tolerance: F64,  // the distance between the tolerance limits
+  population: Population,
   // how far each end of the window is inside the tolerance, or outside if negative
   guard_band: F64,
   window: F64,  // the width of the window
-  spread: Deviation,
   uncertainty: Deviation,
 }
 
@@ -45,10 +51,22 @@ pub fn upper_bound(setup: Setup) -> Number {
   if rounded.is_at_most(Number.one()) { rounded } else { Number.one() }
 }
 
-// Adds up the units above the upper tolerance limit, and doubles that for those below the lower.
 fn probability(setup: Setup) -> F64 {
-  (spread, uncertainty) = (setup.spread, setup.uncertainty)
-  limit = setup.tolerance / 2.0 / spread
+  population = setup.population
+  too_high = one_side(setup, population.below_upper)
+  is_centered = population.above_lower == population.below_upper
+  too_low = if is_centered { too_high } else { one_side(setup, population.above_lower) }
+
+  total = too_high + too_low
+  if not (0.0 <= total <= 1.0 + margin) { panic("a probability is from 0 to 1") }
+  total
+}
+
+// Adds up the accepted units above a tolerance limit that's `distance` above the mean. Those below
+// the lower limit are its mirror image.
+fn one_side(setup: Setup, distance: F64) -> F64 {
+  (spread, uncertainty) = (setup.population.spread, setup.uncertainty)
+  limit = distance / spread
 
   // If the window reaches well beyond the tolerance, the nearest bad units are all accepted.
   // They're counted first, so that the integral covers only the part where acceptance falls off.
@@ -56,17 +74,23 @@ fn probability(setup: Setup) -> F64 {
   always_accepted = normal_mass(limit, overhang / spread)
 
   // The integral starts this many spreads above the center, and uncertainties above the window.
-  above_center = limit + overhang / spread
-  above_window = max(setup.guard_band / uncertainty, -certain)
+  var above_center = limit + overhang / spread
+  var above_window = max(setup.guard_band / uncertainty, -certain)
+
+  // A narrow population that's far out of tolerance would fall between the integral's points, so
+  // the empty stretch before it is skipped.
+  if above_center < -reach {
+    above_window += (-reach - above_center) * spread / uncertainty
+    above_center = -reach
+  }
+
   length = min((reach - above_center) * spread, (reach - above_window) * uncertainty)
   sometimes_accepted = integral(max(length, 0.0), further => {
     density = normal_density(above_center + further / spread) / spread
     density * normal_mass(above_window + further / uncertainty, setup.window / uncertainty)
   })
 
-  total = 2.0 * (always_accepted + sometimes_accepted)
-  if not (0.0 <= total <= 1.0 + margin) { panic("a probability is from 0 to 1") }
-  total
+  always_accepted + sometimes_accepted
 }
 
 fn normal_density(z: F64) -> F64 { (-z * z / 2.0).exp() / tau.sqrt() }
@@ -77,6 +101,9 @@ fn normal_tail(z: F64) -> F64 { (z / F64(2).sqrt()).erfc() / 2.0 }
 fn normal_mass(start: F64, width: F64) -> F64 {
   // The two tails of a thin slice would cancel each other out.
   if width * (1.0 + start.abs()) < 1e-4 { return normal_density(start + width / 2.0) * width }
+
+  // So would two tails that are both close to 1.
+  if start + width / 2.0 < 0.0 { return normal_tail(-start - width) - normal_tail(-start) }
   normal_tail(start) - normal_tail(start + width)
 }
 
@@ -89,7 +116,7 @@ const gauss_points = [
   (0.906179845938664, 0.23692688505618908),
 ]
 
-// With this many, a panel spans at most a quarter of the smaller deviation.
+// With this many, a panel spans under two fifths of the smaller deviation.
 const panels = 128
 
 // Integrates `height` from 0 to `length`.

@@ -1,8 +1,19 @@
 import ./helpers { exact }
 
-fn setup_of(half_tolerance: F64, guard_band: F64, spread: F64, uncertainty: F64) -> Setup {
-  window = 2.0 * (half_tolerance - guard_band)
-  Setup { tolerance: 2.0 * half_tolerance, guard_band, window, spread, uncertainty }
+fn setup_of(
+  half_tolerance: F64,
+  guard_band: F64,
+  spread: F64,
+  uncertainty: F64,
+  mean: F64 = 0.0,
+) -> Setup {
+  population = Population {
+    above_lower: half_tolerance + mean,
+    below_upper: half_tolerance - mean,
+    spread,
+  }
+
+  Setup { population, guard_band, window: 2.0 * (half_tolerance - guard_band), uncertainty }
 }
 
 // The expected values come from mpmath, at 150 digits, by an integral over the measured value
@@ -19,6 +30,13 @@ test "it matches values that were worked out another way" {
     (setup_of(1.0, 0.0, 1e12, 0.1), 3.18309886e-14),
     (setup_of(1.0, 0.999999, 3.0, 2.0), 1.21244375e-7),
     (setup_of(1.0, 2e-15, 0.5, 1e-15), 1.83368496e-18),
+    (setup_of(1.0, 0.0, 0.25, 0.125, mean: 0.5), 0.006194375032),
+    (setup_of(1.0, 0.155, 0.25, 0.125, mean: -0.5), 0.000951303482),
+    (setup_of(1.0, 0.2, 0.3, 0.1, mean: 1.0), 0.001116047566),
+    (setup_of(1.0, 0.0, 0.25, 0.125, mean: 1.5), 0.02026337777),
+    (setup_of(1.0, 0.5, 0.005, 1.0, mean: 3.0), 0.005977545835),
+    (setup_of(1.0, 0.0, 1e-9, 0.125, mean: -3.0), 6.388754401e-58),
+    (setup_of(1.0, -0.05, 0.1, 1e-9, mean: 2.0), 1.041831655e-21),
   )
 
   expect (probability(setup) / expected - 1.0).abs() < 1e-8
@@ -105,4 +123,35 @@ test "it does so too when the deviations differ widely from the tolerance and ea
   (low, high) = plain_bracket(1.0, 1.0 - guard_band, spread, error)
   bound = upper_bound(setup_of(1.0, guard_band, spread, error)).float()
   expect low <= bound <= high * 1.002 + 2e-100
+}
+
+type Hundredths = Int where -300 <= it <= 300
+
+// A measured value is normal too, so the chance that any unit passes needs no integral. The bad
+// ones that pass are what's left after the good ones, which plain slices add up.
+test "off center, the bad units that pass and the good ones add up to all that pass" (
+  mean_percent: Hundredths,
+  guard_percent: GuardPercent,
+  spread_percent: Percent,
+  error_percent: Percent,
+) {
+  (mean, spread, error) = (F64(mean_percent), F64(spread_percent), F64(error_percent))
+  half_window = 100.0 - F64(guard_percent)
+  var good = 0.0
+  for slice in 0..10_000 {
+    edge = F64(slice) / 50.0 - 100.0
+    share = plain_tail((edge - mean) / spread) - plain_tail((edge + 0.02 - mean) / spread)
+    good += share * plain_acceptance(edge + 0.01, half_window, error)
+  }
+
+  passing = plain_acceptance(mean, half_window, spread.hypot(error))
+  bad = probability(setup_of(100.0, F64(guard_percent), spread, error, mean))
+  expect (good + bad - passing).abs() < 1e-5
+}
+
+test "when every unit is out of tolerance, it's the chance of passing, however alike they are" {
+  (mean, spread) = (each(-3.0, 1.5, 3.0), each(1e-101, 1e-20, 1e-4, 0.02))
+  error = each(0.125, 1.0, 1e3)
+  passing = plain_acceptance(mean.abs(), 0.75, spread.hypot(error))
+  expect (probability(setup_of(1.0, 0.25, spread, error, mean)) / passing - 1.0).abs() < 1e-8
 }
