@@ -2,8 +2,19 @@ import ./acceptance { Quantity }
 import ./assessment { Assessment, Measurement, Reading }
 import ./bench { Export, ExportedQuantity, ExportedReading }
 import ./number { Number }
+import ./sample { Sample }
 
 pub fn exact(text: Str) -> Number { Number.read(text) else panic("a test's number is valid") }
+
+// Takes each value, with how many times it occurs.
+pub fn sample_of(values: [(Str, Int)]) -> Sample {
+  var sample = Sample.empty()
+  for (text, times) in values {
+    for _ in 0..times { sample = sample.plus(exact(text)) }
+  }
+
+  sample
+}
 
 // The resistor example of JCGM 106.
 pub fn resistor(resolution: Str = "0.001") -> Quantity {

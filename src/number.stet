@@ -7,7 +7,7 @@ import decimal { Written }
 pub const places = 100
 
 // The number is `units` times 10^-places. All have the same scale, so they compare as integers.
-pub type Number { units: Integer }
+pub type Number { pub readonly units: Integer }
 
 // The number as a count of units, for claims.
 pub spec fn Number.value(self) -> Int { @units.value() }
