@@ -17,8 +17,10 @@ fn problem_after(damage: fn(edit ExportedQuantity)) -> Text {
 
 test "a reading that isn't a number fails the export" {
   text = each("", "OVLD", "1500,1", "1500 ohm", "1e-101")
-  expect problem_after((edit quantity) => quantity.readings.push(ExportedReading { line: 7, text }))
-    .starts_with("readings.csv, line 7: reading has to be a decimal number")
+  expect problem_after((edit quantity) => quantity.readings.push(bench.ExportedReading {
+    line: 7,
+    text,
+  })).starts_with("readings.csv, line 7: reading has to be a decimal number")
 }
 
 test "a bad quantity is reported with its line and column" {

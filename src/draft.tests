@@ -1,6 +1,7 @@
 import ./helpers { assessed, exact }
+import ./record
 
-fn draft_for(take assessment: Assessment, model: calibration.Filled = "SR-1500") -> Text {
+fn draft_for(take assessment: Assessment, model: record.Filled = "SR-1500") -> Text {
   of("r-88", Calibration { model, serial: "88", date: "2027-01-06", assessments: [assessment] })
 }
 
