@@ -13,7 +13,7 @@ pub fn Limits.has(self, reading: Number) -> Bool {
   @lower.is_at_most(reading) and reading.is_at_most(@upper)
 }
 
-fn Limits.width(self) -> Number { @upper.minus(@lower) }
+pub fn Limits.width(self) -> Number { @upper.minus(@lower) }
 
 // What's known of a quantity before any reading is taken.
 pub type Quantity {

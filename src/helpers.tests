@@ -49,3 +49,20 @@ pub fn resistor_export(uncertainty: F64 = 0.04, spread: F64 = 0.12) -> Export {
     quantities: [resistance],
   }
 }
+
+// An export with a tolerance of -1 to 1.
+pub fn voltmeter(serial: Str, readings: [Str]) -> Export {
+  voltage = ExportedQuantity {
+    line: 2,
+    name: "V",
+    unit: "mV",
+    lower: "-1",
+    upper: "1",
+    resolution: "0.01",
+    uncertainty: 0.125,
+    spread: 0.25,
+    readings: readings.map(text => ExportedReading { line: 2, text }),
+  }
+
+  Export { model: "M1", serial, date: "2027-01-06", reading_count: none, quantities: [voltage] }
+}
