@@ -1,6 +1,7 @@
 // Chooses a quantity's acceptance limits, by moving both tolerance limits inward by a guard band.
 import ./number { Number }
 import ./risk { Deviation, Population }
+import ./sample { Sample }
 
 // Both ends are included.
 pub type Limits { pub readonly lower: Number, pub readonly upper: Number }
@@ -50,7 +51,12 @@ pub fn Quantity.new(
   Quantity { tolerance: Limits { lower, upper }, resolution, spread, uncertainty }
 }
 
-pub fn Quantity.stated_population(self) -> Population {
+// `sample` has the past values that count, or is none if the run has no history.
+pub fn Quantity.population(self, sample: Sample?) -> Population {
+  if sample?.estimate(@resolution) is some(estimate) {
+    return estimate.population(@tolerance.lower, @tolerance.upper)
+  }
+
   half_width = @tolerance.width().float() / 2.0
   Population { above_lower: half_width, below_upper: half_width, spread: @spread }
 }

@@ -1,6 +1,7 @@
 // Gives a verdict to each reading, each quantity and the instrument.
 import ./acceptance { Acceptance, Quantity }
 import ./number { Number }
+import ./sample { Sample }
 
 pub table Verdict | word: Str {
   passed          | "pass"
@@ -24,22 +25,29 @@ pub data Measurement { name: Text, unit: Text, quantity: Quantity, readings: Lis
 
 pub type Assessment {
   pub readonly measurement: Measurement,
+  pub readonly sample: Sample?,  // none if the run has no history
   pub readonly target: Number,
   pub readonly acceptance: Acceptance,
 }
   claim @acceptance
-    == @measurement.quantity.acceptance(@measurement.quantity.stated_population(), @target)
+    == @measurement.quantity.acceptance(@measurement.quantity.population(@sample), @target)
   claim if @acceptance is :met(choice) {
     @measurement.quantity.tolerance.lower.value() <= choice.limits.lower.value()
       and choice.limits.upper.value() <= @measurement.quantity.tolerance.upper.value()
       and choice.risk.value() <= @target.value()
   }
 
-pub fn Assessment.new(take measurement: Measurement, target: Number) -> Assessment {
-  claim identical(result.measurement, measurement) and result.target == target
+pub fn Assessment.new(
+  take measurement: Measurement,
+  take sample: Sample?,
+  target: Number,
+) -> Assessment {
+  claim identical(result.measurement, measurement)
+    and result.sample == sample
+    and result.target == target
 
-  acceptance = measurement.quantity.acceptance(measurement.quantity.stated_population(), target)
-  Assessment { measurement, target, acceptance }
+  acceptance = measurement.quantity.acceptance(measurement.quantity.population(sample), target)
+  Assessment { measurement, sample, target, acceptance }
 }
 
 pub fn Assessment.verdict_of(self, reading: Reading) -> Verdict {

@@ -1,6 +1,7 @@
 // Assesses each quantity of an export.
 import ./assessment { Assessment, Verdict }
 import ./bench { Export, ExportedQuantity }
+import ./history { History, Identity, Kind }
 import ./number { Number }
 import ./record { Filled, Record, is_sound, matches, spells }
 
@@ -28,7 +29,7 @@ pub spec fn is_in_tolerance(exported: ExportedQuantity) -> Bool {
   }
 }
 
-pub fn Calibration.of(found: Export, target: Number) -> Calibration {
+pub fn Calibration.of(found: Export, history: History?, target: Number) -> Calibration {
   // **Nothing lost.** It has the export's quantities and readings, in order, and no others.
   claim if succeeds { result.is_of(found, target) }
 
@@ -54,8 +55,13 @@ pub fn Calibration.of(found: Export, target: Number) -> Calibration {
   claim succeeds == is_sound(found)
 
   Record { model, serial, date, measurements } = Record.of(found)
+  identity = Identity.new(model, serial, date)
   var assessments = List<Assessment>()
-  for measurement in take measurements { assessments.push(Assessment.new(measurement, target)) }
+  for measurement in take measurements {
+    sample = history?.sample_for(identity, Kind.of(identity, measurement))
+    assessments.push(Assessment.new(measurement, sample, target))
+  }
+
   prove every at in 0..assessments.size {
     (assessments[at].verdict() != :failed) == is_in_tolerance(found.quantities[at])
   } by {

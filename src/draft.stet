@@ -61,7 +61,7 @@ fn section(assessment: Assessment) -> Text {
   var text = field("Quantity", measurement.name)
   text.add(field("  Unit", measurement.unit))
   text.add(field("  Standard uncertainty", "{quantity.uncertainty}"))
-  text.add(field("  Past spread", "{quantity.spread}"))
+  text.add(population_lines(assessment))
   text.add(field("  Resolution", quantity.resolution.text()))
   text.add(field("  Tolerance limits", limits_text(quantity.tolerance, quantity)))
 
@@ -79,6 +79,20 @@ fn section(assessment: Assessment) -> Text {
   if measurement.readings.is_empty() { text.add(field("  Readings", "none")) }
   text.add(reading_lines(assessment))
   text
+}
+
+fn population_lines(assessment: Assessment) -> Text {
+  quantity = assessment.measurement.quantity
+  stated = "{quantity.spread}"
+  sample = assessment.sample else return field("  Past spread", stated)
+
+  places = limit_places(quantity) + 2
+  (count, mean, spread) = match sample.estimate(quantity.resolution) {
+    some(estimate) => ("{sample.count}", estimate.mean_text(places), estimate.spread_text(places))
+    none => ("{sample.count}, too few", "taken as centered", stated)
+  }
+
+  field("  Past calibrations", count) + field("  Past mean", mean) + field("  Past spread", spread)
 }
 
 fn reading_lines(assessment: Assessment) -> Text {
@@ -100,15 +114,18 @@ fn field(label: Str, value: Str) -> Text {
   "{label.pad_end(26)}  {printf.replace_control_chars(value)}\n"
 }
 
-// All of a quantity's limits get the same number of places, so that they're easy to compare.
 fn limits_text(limits: Limits, quantity: Quantity) -> Text {
+  places = limit_places(quantity)
+  "{limits.lower.text(places)} to {limits.upper.text(places)}"
+}
+
+// All of a quantity's limits get the same number of places, so that they're easy to compare.
+fn limit_places(quantity: Quantity) -> Size {
   tolerance = quantity.tolerance
-  places = max(
+  max(
     quantity.resolution.places_needed(),
     max(tolerance.lower.places_needed(), tolerance.upper.places_needed()),
   )
-
-  "{limits.lower.text(places)} to {limits.upper.text(places)}"
 }
 
 // This is exact too, but has an exponent in place of a long run of zeros.

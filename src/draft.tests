@@ -1,4 +1,4 @@
-import ./helpers { assessed, exact }
+import ./helpers { assessed, exact, sample_of }
 import ./record
 
 fn draft_for(take assessment: Assessment, model: record.Filled = "SR-1500") -> Text {
@@ -40,6 +40,29 @@ test "a quantity that's unable to meet its target says so, and shows no limits" 
   expect text.contains("Acceptance limits         none: unable to meet the target\n")
   expect text.contains("False-accept target       1e-30\n")
   expect text.contains("Reading 1500              indeterminate\n")
+}
+
+test "what's learned from history takes the place of the stated spread" {
+  sample = sample_of([("1500.1", 12), ("1500.15", 12)])
+  expect draft_for(assessed(["1500"], "0.02", sample)).contains("""
+      Standard uncertainty      0.04
+      Past calibrations         24
+      Past mean                 1500.12500
+      Past spread               0.02554
+      Resolution                0.001
+    """)
+}
+
+test "with too few values, the draft says so, and is otherwise as it is without history" {
+  count = each(0, 7, 19)
+  lines = """
+      Past calibrations         {count}, too few
+      Past mean                 taken as centered
+      Past spread               0.12
+    """
+
+  expect draft_for(assessed(["1500"], "0.0099", sample_of([("1500.19", count)])))
+    == draft_for(assessed(["1500"], "0.0099")).replace("  Past spread               0.12", lines)
 }
 
 test "a quantity that wasn't read says so" {

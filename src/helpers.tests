@@ -21,10 +21,10 @@ pub fn resistor(resolution: Str = "0.001") -> Quantity {
   Quantity.new(exact("1499.8"), exact("1500.2"), exact(resolution), 0.12, 0.04)
 }
 
-pub fn assessed(texts: [Str], target: Str) -> Assessment {
+pub fn assessed(texts: [Str], target: Str, sample: Sample? = none) -> Assessment {
   readings = texts.map(text => Reading.read(text) else panic("a test's reading is valid"))
   measurement = Measurement { name: "R1", unit: "ohm", quantity: resistor(), readings }
-  Assessment.new(measurement, exact(target))
+  Assessment.new(measurement, sample, exact(target))
 }
 
 // What testdata/exports/resistor-88 holds.

@@ -157,7 +157,7 @@ fn certify(
   claim if succeeds {
     any Bench.read_export(_, read_name) returned :ok(found) {
       read_name == name
-        and Calibration.of(found, target) returns calibration
+        and Calibration.of(found, none, target) returns calibration
         and result == assessment.instrument_verdict(calibration.assessments)
         and any Bench.write_draft(_, saved_name, text) returned :ok {
           saved_name == name and text == draft.of(name.utf8_lossy(), calibration)
@@ -194,7 +194,7 @@ fn assess(exports: grants.Readable, name: Name, target: Number) -> (Verdict, Dra
     :timed_out | :canceled | :malformed => fail no_answer()
   }
 
-  calibration = Calibration.of(found, target)
+  calibration = Calibration.of(found, none, target)
   text = DraftText.of(draft.of(name.utf8_lossy(), calibration))
     else fail Problem { message: "the draft would be over {bench.max_draft_mib} MiB" }
 
