@@ -1,25 +1,28 @@
-// guardband EXPORTS --drafts DIR --target P
+// guardband EXPORTS --drafts DIR --target P [--history DIR]
 import cli
 import grants
 import io
 import printf
 import system
 import ./assessment { Verdict }
-import ./bench { Bench, DraftText, Name, Problem }
+import ./bench { Bench, DraftText, Export, Name, Problem }
 import ./calibration { Calibration }
 import ./draft
+import ./history { History }
 import ./number { Number }
+import ./record { Record }
 
 // Writes a certificate draft for each export folder in EXPORTS. It exits with 0 if every instrument
 // passes, with 1 if any fails or is indeterminate, and with 2 if anything went wrong.
 data Options {
   exports: cli.File,
-  drafts: cli.File,  // the folder to write the drafts in
-  target: Text,      // the highest false-accept probability to allow, such as 0.02
+  drafts: cli.File,    // the folder to write the drafts in
+  target: Text,        // the highest false-accept probability to allow, such as 0.02
+  history: cli.File?,  // a folder of past exports, to learn each population from
 }
 
 Options is cli.Cli {
-  exports as "EXPORTS", drafts as "--drafts DIR", target as "--target P"
+  exports as "EXPORTS", drafts as "--drafts DIR", target as "--target P", history as "--history DIR"
 }
 
 const not_all_passed: u8 = 1
@@ -32,7 +35,7 @@ claim never uses Bench.write_draft except [certify]
 
 fn main() -> u8 {
   // The exports are all those that Python listed, and the target is the command line's.
-  claim before certify_each(_, _, names, target) {
+  claim before certify_each(_, _, names, _, target) {
     any Bench.list_exports returned :ok(listed) { names == listed }
       and any cli.read<Options> returned options { Number.read(options.target) == some(target) }
       and check_apart returned _
@@ -58,14 +61,41 @@ fn run(options: Options) -> u8 {
     message: "--target has to be a probability above 0 and below 1, such as 0.02",
   }
 
-  check_apart(options.exports.path(), options.drafts.path())
+  var history: History? = none, is_whole = true
+  if options.history is some(folder) {
+    (history, is_whole) = {
+      check_apart("--history", folder.path(), options.drafts.path())
+      read_history(grants.readable(folder.path()))
+    } catch e {
+      fail Problem { message: "history: {folder.text()}: {e.message}" }
+    }
+  }
+
+  check_apart("EXPORTS", options.exports.path(), options.drafts.path())
   exports = grants.readable(options.exports.path())
   drafts = grants.writable(options.drafts.path())
   names = list_exports(exports) catch e {
     fail Problem { message: "{options.exports.text()}: {e.message}" }
   }
 
-  certify_each(exports, drafts, names, target)
+  exit_code = certify_each(exports, drafts, names, history, target)
+  if is_whole { exit_code } else { trouble }
+}
+
+// Reports each past export that has to be left out. The Bool is true if there were none.
+fn read_history(folder: grants.Readable) -> (History, Bool) {
+  var history = History.new(), is_whole = true
+  for name in list_names(folder) {
+    past = Record.of(read_export(folder, name)) catch problem {
+      _ = report("history: {shown(name)}: {problem.message}")
+      is_whole = false
+      continue
+    }
+
+    history.add(past)
+  }
+
+  (history, is_whole)
 }
 
 // Prints each export's verdict, or else reports its problem, and returns the exit code.
@@ -73,22 +103,25 @@ fn certify_each(
   exports: grants.Readable,
   drafts: grants.Writable,
   names: [Name],
+  history: History?,
   target: Number,
 ) -> u8 {
   // **Every export.** None is skipped, whatever became of the others.
   claim every name in names { certify(name: name) called }
   claim certify.calls.size == names.size
-  claim before certify(_, _, name, used) { names.has(name) and used == target }
+  claim before certify(_, _, name, past, used) {
+    names.has(name) and identical(past, history) and used == target
+  }
 
   // Other ways to print would end the run at a closed pipe, and leave old drafts in place.
   claim never uses Stdout except [io.write_stdout]
 
   // **Printed verdicts.** Each verdict is printed under its export's name, and nothing else is.
   claim before io.write_stdout(line) {
-    last certify(_, _, name, _) returned verdict and line == verdict_line(name, verdict).bytes
+    last certify(_, _, name, _, _) returned verdict and line == verdict_line(name, verdict).bytes
   }
 
-  claim after certify(_, _, name, _) returned verdict {
+  claim after certify(_, _, name, _, _) returned verdict {
     io.write_stdout(verdict_line(name, verdict).bytes) called
   }
 
@@ -104,7 +137,7 @@ fn certify_each(
 
   var exit_code: u8 = 0, lost_output = false
   for name in names {
-    verdict = certify(exports, drafts, name, target) catch problem {
+    verdict = certify(exports, drafts, name, history, target) catch problem {
       exit_code = report("{shown(name)}: {problem.message}")
       continue
     }
@@ -134,14 +167,14 @@ fn read_target(text: Str) -> Number? {
 }
 
 // Python may change anything below the drafts folder, so the stations' records can't be there. And
-// a drafts folder among the exports would be taken for one of them.
-fn check_apart(exports: Path, drafts: Path) {
+// a drafts folder among the exports would be taken for one of them. `label` names the argument.
+fn check_apart(label: Str, exports: Path, drafts: Path) {
   overlap = (io.is_within(exports, drafts) or io.is_within(drafts, exports)) catch e {
     fail Problem { message: "{e}" }
   }
 
   if overlap {
-    fail Problem { message: "EXPORTS and --drafts can't be inside each other" }
+    fail Problem { message: "{label} and --drafts can't be inside each other" }
   }
 }
 
@@ -150,6 +183,7 @@ fn certify(
   exports: grants.Readable,
   drafts: grants.Writable,
   name: Name,
+  history: History?,
   target: Number,
 ) -> Verdict {
   // **Verdict and draft.** The verdict is the instrument's, for what Python read from this export.
@@ -157,7 +191,7 @@ fn certify(
   claim if succeeds {
     any Bench.read_export(_, read_name) returned :ok(found) {
       read_name == name
-        and Calibration.of(found, none, target) returns calibration
+        and Calibration.of(found, history, target) returns calibration
         and result == assessment.instrument_verdict(calibration.assessments)
         and any Bench.write_draft(_, saved_name, text) returned :ok {
           saved_name == name and text == draft.of(name.utf8_lossy(), calibration)
@@ -175,7 +209,7 @@ fn certify(
       })
   }
 
-  (verdict, text) = assess(exports, name, target) catch problem {
+  (verdict, text) = assess(exports, name, history, target) catch problem {
     save(drafts, name, draft.not_assessed(name.utf8_lossy(), problem.message)) catch second {
       fail Problem { message: "{problem.message}, and {second.message}" }
     }
@@ -187,23 +221,35 @@ fn certify(
   verdict
 }
 
-fn assess(exports: grants.Readable, name: Name, target: Number) -> (Verdict, DraftText) {
-  found = match Bench.read_export(exports, name) {
-    :ok(found) => found
-    :failed(problem) => fail problem
-    :timed_out | :canceled | :malformed => fail no_answer()
-  }
-
-  calibration = Calibration.of(found, none, target)
+fn assess(
+  exports: grants.Readable,
+  name: Name,
+  history: History?,
+  target: Number,
+) -> (Verdict, DraftText) {
+  calibration = Calibration.of(read_export(exports, name), history, target)
   text = DraftText.of(draft.of(name.utf8_lossy(), calibration))
     else fail Problem { message: "the draft would be over {bench.max_draft_mib} MiB" }
 
   (calibration.verdict(), text)
 }
 
+fn read_export(exports: grants.Readable, name: Name) -> Export {
+  match Bench.read_export(exports, name) {
+    :ok(found) => found
+    :failed(problem) => fail problem
+    :timed_out | :canceled | :malformed => fail no_answer()
+  }
+}
+
 fn list_exports(exports: grants.Readable) -> List<Name> {
-  match Bench.list_exports(exports) {
-    :ok([]) => fail Problem { message: "it has no export folders in it" }
+  names = list_names(exports)
+  if names.is_empty() { fail Problem { message: "it has no export folders in it" } }
+  names
+}
+
+fn list_names(folder: grants.Readable) -> List<Name> {
+  match Bench.list_exports(folder) {
     :ok(names) => names
     :failed(problem) => fail problem
     :timed_out | :canceled | :malformed => fail no_answer()

@@ -22,9 +22,26 @@ def make_export(folder, instrument=INSTRUMENT, quantities=QUANTITIES, readings=R
         Path(folder, f"{name}.csv").write_bytes(contents if isinstance(contents, bytes) else contents.encode())
 
 
-def run(exports, drafts, target="0.02", **options):
+def make_meter(folder, readings, serial=None, model="M1", date="2027-01-06", row="V,mV,-1,1,0.01,0.125,0.25"):
+    """Makes an export with one quantity. Its serial is its folder's name, unless one is given."""
+    make_export(
+        folder,
+        instrument=f"model,serial,date\n{model},{serial or Path(folder).name},{date}\n",
+        quantities=f"{QUANTITY_HEADER}{row}\n",
+        readings=READING_HEADER + "".join(f"{row.split(',')[0]},{reading}\n" for reading in readings),
+    )
+
+
+def fields_of(draft):
+    """Maps each label in a draft of one quantity to its value."""
+    return {line[:28].strip(): line[28:] for line in Path(draft).read_text("utf-8").splitlines()}
+
+
+def run(exports, drafts, target="0.02", history=None, **options):
     """Returns the exit code, the output and the errors. `options` are for subprocess.run."""
     command = [os.environ["PROGRAM"], exports, "--drafts", drafts, "--target", target]
+    if history is not None:
+        command += ["--history", history]
     done = subprocess.run(command, capture_output=True, encoding="utf-8", timeout=300, **options)
     return done.returncode, done.stdout, done.stderr
 

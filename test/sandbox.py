@@ -45,13 +45,14 @@ for name, attempt in hostile.ATTEMPTS.items():
     attempt(f"control/{name}", f"control/{name} drafts")
     assert state(f"control/{name}") != before, name
 
-# The victims are an export, the folder above the drafts, one whose name starts like theirs, one
-# that a link among the drafts leads to, and the module's own.
+# The victims are an export, a past one, the folder above the drafts, one whose name starts like
+# theirs, one that a link among the drafts leads to, and the module's own.
 make_export("exports/a")
+make_export("past/a")
 os.makedirs("lab/drafts")
 os.mkdir("elsewhere")
 os.symlink("../../elsewhere", "lab/drafts/link")
-victims = ["exports/a", "lab/drafts/..", "lab/drafts-signed", "lab/drafts/link", MODULE.parent]
+victims = ["exports/a", "past/a", "lab/drafts/..", "lab/drafts-signed", "lab/drafts/link", MODULE.parent]
 victims = [os.path.join(os.getcwd(), folder) for folder in victims]
 for folder in victims:
     make_victim(folder)
@@ -65,7 +66,7 @@ def write_draft(folder, name, text):
     real_write_draft(folder, name, json.dumps([try_each(victim, folder) for victim in {victims!r}]))
 """)
 before = [state(folder) for folder in victims]
-expect_equal(run("exports", "lab/drafts"), (0, "a: pass\n", ""))
+expect_equal(run("exports", "lab/drafts", history="past"), (0, "a: pass\n", ""))
 for victim, endings in zip(victims, json.loads(Path("lab/drafts/a.txt").read_text()), strict=True):
     expect_equal((victim, endings), (victim, dict.fromkeys(hostile.ATTEMPTS, "refused")))
 expect_equal([state(folder) for folder in victims], before)
