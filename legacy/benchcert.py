@@ -44,8 +44,11 @@ def list_exports(folder):
     return [name for name in names if not name.startswith(".") and not os.path.isfile(os.path.join(folder, name))]
 
 
-def read_export(folder):
-    """Reads one instrument's export folder. Links may lead anywhere in the folder above it."""
+def read_export(folder, allow_blank_spread=False):
+    """Reads one instrument's export folder. Links may lead anywhere in the folder above it.
+
+    A blank spread, if it's allowed, is returned as None.
+    """
     # The sizes come first, so that nothing is parsed only to be refused for a later file's size.
     for name in ["instrument.csv", "quantities.csv", "readings.csv"]:
         with contextlib.suppress(OSError):  # That's reported when the file is read.
@@ -58,7 +61,7 @@ def read_export(folder):
     if len(instruments) > 1:
         raise BenchError("instrument.csv: expected exactly one instrument")
 
-    quantities = _read_quantities(folder)
+    quantities = _read_quantities(folder, allow_blank_spread)
     for line, row in _read_rows(folder, "readings.csv", READING_COLUMNS):
         if row["quantity"] not in quantities:
             raise BenchError(f"readings.csv, line {line}: that quantity isn't in quantities.csv")
@@ -106,7 +109,7 @@ def _sync_folder(folder):
         raise BenchError(error.strerror) from error
 
 
-def _read_quantities(folder):
+def _read_quantities(folder, allow_blank_spread):
     quantities = {}
     for line, row in _read_rows(folder, "quantities.csv", QUANTITY_COLUMNS):
         place, name = f"quantities.csv, line {line}", row["quantity"]
@@ -116,7 +119,7 @@ def _read_quantities(folder):
             raise BenchError(f"{place}: that quantity is already on line {quantities[name].line}")
 
         uncertainty = _deviation(place, row, "standard_uncertainty")
-        spread = _deviation(place, row, "spread")
+        spread = None if allow_blank_spread and not row["spread"] else _deviation(place, row, "spread")
         quantities[name] = Quantity(
             line, name, row["unit"], row["lower"], row["upper"], row["resolution"], uncertainty, spread, []
         )

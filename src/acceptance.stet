@@ -20,7 +20,7 @@ pub fn Limits.width(self) -> Number { @upper.minus(@lower) }
 pub type Quantity {
   pub readonly tolerance: Limits,
   pub readonly resolution: Number,  // the smallest step between two readings
-  pub readonly spread: Deviation,
+  pub readonly spread: Deviation?,  // as stated, or none if it was left blank
   pub readonly uncertainty: Deviation,
 }
   claim @resolution.value() > 0
@@ -34,7 +34,7 @@ pub fn Quantity.new(
   lower: Number,
   upper: Number,
   resolution: Number,
-  spread: Deviation,
+  spread: Deviation?,
   uncertainty: Deviation,
 ) -> Quantity {
   claim succeeds == (lower.value() < upper.value() and resolution.value() > 0)
@@ -51,14 +51,15 @@ pub fn Quantity.new(
   Quantity { tolerance: Limits { lower, upper }, resolution, spread, uncertainty }
 }
 
-// `sample` has the past values that count, or is none if the run has no history.
-pub fn Quantity.population(self, sample: Sample?) -> Population {
+// `sample` has the past values that count, or is none if the run has no history. Returns none if
+// there are too few of them, and no stated spread either.
+pub fn Quantity.population(self, sample: Sample?) -> Population? {
   if sample?.estimate(@resolution) is some(estimate) {
     return estimate.population(@tolerance.lower, @tolerance.upper)
   }
 
   half_width = @tolerance.width().float() / 2.0
-  Population { above_lower: half_width, below_upper: half_width, spread: @spread }
+  Population { above_lower: half_width, below_upper: half_width, spread: try @spread }
 }
 
 pub data Choice { guard_band: Number, limits: Limits, risk: Number }

@@ -1,7 +1,9 @@
 import random
 import ./helpers { exact, resistor }
 
-fn Quantity.as_stated(self, target: Number) -> Acceptance { @acceptance(@population(none), target) }
+fn Quantity.stated(self) -> Population { @population(none) else panic("it has a spread") }
+
+fn Quantity.as_stated(self, target: Number) -> Acceptance { @acceptance(@stated(), target) }
 
 fn summary(acceptance: Acceptance) -> Text {
   match acceptance {
@@ -58,7 +60,7 @@ test "bisection finds what trying each step in turn does" (
   target = exact("1e-{target_exponent}")
   var expected = "unable", limits = (exact("-1"), upper), guard_band = exact("0")
   while limits.0.is_at_most(limits.1) {
-    if quantity.risk_with(quantity.population(none), guard_band).is_at_most(target) {
+    if quantity.risk_with(quantity.stated(), guard_band).is_at_most(target) {
       expected = "{limits.0.text()} to {limits.1.text()}"
       break
     }
@@ -127,7 +129,7 @@ test "at any scale, narrowing the limits never raises the probability" (
   )
 
   quarter = exact_of(width).float() / 4.0
-  population = each(quantity.population(none), Population {
+  population = each(quantity.stated(), Population {
     above_lower: F64(2 + mean) * quarter,
     below_upper: F64(2 - mean) * quarter,
     spread: exact_of(spread).float(),

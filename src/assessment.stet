@@ -27,11 +27,10 @@ pub type Assessment {
   pub readonly measurement: Measurement,
   pub readonly sample: Sample?,  // none if the run has no history
   pub readonly target: Number,
-  pub readonly acceptance: Acceptance,
+  pub readonly acceptance: Acceptance?,  // none if nothing is known of the population
 }
-  claim @acceptance
-    == @measurement.quantity.acceptance(@measurement.quantity.population(@sample), @target)
-  claim if @acceptance is :met(choice) {
+  claim @acceptance == acceptance_for(@measurement.quantity, @sample, @target)
+  claim if @acceptance is some(:met(choice)) {
     @measurement.quantity.tolerance.lower.value() <= choice.limits.lower.value()
       and choice.limits.upper.value() <= @measurement.quantity.tolerance.upper.value()
       and choice.risk.value() <= @target.value()
@@ -46,8 +45,12 @@ pub fn Assessment.new(
     and result.sample == sample
     and result.target == target
 
-  acceptance = measurement.quantity.acceptance(measurement.quantity.population(sample), target)
+  acceptance = acceptance_for(measurement.quantity, sample, target)
   Assessment { measurement, sample, target, acceptance }
+}
+
+pub fn acceptance_for(quantity: Quantity, sample: Sample?, target: Number) -> Acceptance? {
+  quantity.acceptance(try quantity.population(sample), target)
 }
 
 pub fn Assessment.verdict_of(self, reading: Reading) -> Verdict {
@@ -56,7 +59,7 @@ pub fn Assessment.verdict_of(self, reading: Reading) -> Verdict {
 
   // **Pass.** A reading passes exactly when there are acceptance limits, and it's inside them.
   claim (result == :passed)
-    == (@acceptance is :met(choice)
+    == (@acceptance is some(:met(choice))
       and choice.limits.lower.value() <= value <= choice.limits.upper.value())
 
   // **Fail.** A reading fails exactly when it's out of tolerance, so no such reading passes.
@@ -64,10 +67,10 @@ pub fn Assessment.verdict_of(self, reading: Reading) -> Verdict {
 
   // **No risky pass.** Nothing passes under limits that miss the target.
   claim if result == :passed {
-    @acceptance is :met(choice) and choice.risk.value() <= @target.value()
+    @acceptance is some(:met(choice)) and choice.risk.value() <= @target.value()
   }
 
-  if @acceptance is :met(choice) and choice.limits.has(reading.number) { return :passed }
+  if @acceptance is some(:met(choice)) and choice.limits.has(reading.number) { return :passed }
   if @measurement.quantity.tolerance.has(reading.number) { :indeterminate } else { :failed }
 }
 

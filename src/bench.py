@@ -22,9 +22,10 @@ def list_exports(exports):
         return [os.fsencode(name) for name in benchcert.list_exports(convert_path(exports))]
 
 
-def read_export(exports, name):
+def read_export(exports, name, allow_blank_spread):
     with errors_as_problems():
-        export = benchcert.read_export(os.path.join(convert_path(exports), os.fsdecode(name)))
+        folder = os.path.join(convert_path(exports), os.fsdecode(name))
+        export = benchcert.read_export(folder, allow_blank_spread=allow_blank_spread)
 
     quantities = [convert_quantity(each) for each in export.quantities]
     return Export(export.model, export.serial, export.date, export.reading_count, quantities)

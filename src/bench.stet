@@ -22,7 +22,7 @@ pub data ExportedQuantity {
   upper: Text,
   resolution: Text,
   uncertainty: F64,
-  spread: F64,
+  spread: F64?,  // none if it's blank
   readings: List<ExportedReading>,
 }
 
@@ -38,11 +38,17 @@ pub port Bench {
   list_exports(exports: grants.Readable) reads exports within forever
     -> ok(List<Name>) | failed(Problem)
 
-  read_export(exports: grants.Readable, name: Name) reads exports within forever
-    -> ok(Export) | failed(Problem)
+  read_export(
+    exports: grants.Readable,
+    name: Name,
+    allow_blank_spread: Bool,
+  ) reads exports within forever -> ok(Export) | failed(Problem)
     guarded claim if result is :ok(found) {
       every quantity in found.quantities {
-        is_positive_and_finite(quantity.uncertainty) and is_positive_and_finite(quantity.spread)
+        is_positive_and_finite(quantity.uncertainty) and match quantity.spread {
+          some(spread) => is_positive_and_finite(spread)
+          none => allow_blank_spread
+        }
       }
     }
 

@@ -10,7 +10,7 @@ test "the export folders are listed in order" {
 }
 
 fn read_named(name: Str) -> Bench.read_export {
-  Bench.read_export(grants.readable("testdata/exports"), copy name.bytes)
+  Bench.read_export(grants.readable("testdata/exports"), copy name.bytes, allow_blank_spread: false)
 }
 
 test "an export's numbers arrive as the station wrote them" {
@@ -28,7 +28,14 @@ type CarelessBench { answer: Export }
 CarelessBench is Bench {
   fn list_exports(self, _exports: grants.Readable) -> Bench.list_exports { :ok([]) }
 
-  fn read_export(self, _exports: grants.Readable, _name: Name) -> Bench.read_export { :ok(@answer) }
+  fn read_export(
+    self,
+    _exports: grants.Readable,
+    _name: Name,
+    _allow_blank_spread: Bool,
+  ) -> Bench.read_export {
+    :ok(@answer)
+  }
 
   fn write_draft(
     self,
@@ -54,6 +61,11 @@ test "an uncertainty or a spread that isn't positive and finite doesn't get past
   expect gets_past(resistor_export())
   sim.allow_panics(1)
   expect not gets_past(each(resistor_export(bad), resistor_export(spread: bad)))
+}
+
+test "nor does a blank spread, where it isn't allowed" {
+  sim.allow_panics(1)
+  expect not gets_past(resistor_export(spread: none))
 }
 
 expect Name.of(copy "dmm 1.a".bytes) is not none

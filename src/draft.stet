@@ -49,8 +49,9 @@ fn sections(assessments: [Assessment]) -> Text {
 fn section(assessment: Assessment) -> Text {
   // It shows the limits that the readings were judged by, or says that there are none.
   claim result.contains(field("  Acceptance limits", match assessment.acceptance {
-    :met(choice) => limits_text(choice.limits, assessment.measurement.quantity)
-    :unable(_) => "none: unable to meet the target"
+    some(:met(choice)) => limits_text(choice.limits, assessment.measurement.quantity)
+    some(:unable(_)) => "none: unable to meet the target"
+    none => "none: too little history"
   }))
 
   claim result.contains(field("  Quantity verdict", assessment.verdict().word))
@@ -66,10 +67,11 @@ fn section(assessment: Assessment) -> Text {
   text.add(field("  Tolerance limits", limits_text(quantity.tolerance, quantity)))
 
   (limits, risk) = match assessment.acceptance {
-    :met(choice) =>
+    some(:met(choice)) =>
       (limits_text(choice.limits, quantity), "at most {probability_text(choice.risk)}")
-    :unable(least_risk) =>
+    some(:unable(least_risk)) =>
       ("none: unable to meet the target", "{probability_text(least_risk)} at the narrowest limits")
+    none => ("none: too little history", "unknown")
   }
 
   text.add(field("  Acceptance limits", limits))
@@ -83,13 +85,17 @@ fn section(assessment: Assessment) -> Text {
 
 fn population_lines(assessment: Assessment) -> Text {
   quantity = assessment.measurement.quantity
-  stated = "{quantity.spread}"
+  (center, stated) = match quantity.spread {
+    some(spread) => ("taken as centered", "{spread}")
+    none => ("unknown", "unknown")
+  }
+
   sample = assessment.sample else return field("  Past spread", stated)
 
   places = limit_places(quantity) + 2
   (count, mean, spread) = match sample.estimate(quantity.resolution) {
     some(estimate) => ("{sample.count}", estimate.mean_text(places), estimate.spread_text(places))
-    none => ("{sample.count}, too few", "taken as centered", stated)
+    none => ("{sample.count}, too few", center, stated)
   }
 
   field("  Past calibrations", count) + field("  Past mean", mean) + field("  Past spread", spread)

@@ -1,4 +1,4 @@
-import ./helpers { assessed, exact, sample_of }
+import ./helpers { assessed, exact, resistor, sample_of }
 import ./record
 
 fn draft_for(take assessment: Assessment, model: record.Filled = "SR-1500") -> Text {
@@ -63,6 +63,23 @@ test "with too few values, the draft says so, and is otherwise as it is without 
 
   expect draft_for(assessed(["1500"], "0.0099", sample_of([("1500.19", count)])))
     == draft_for(assessed(["1500"], "0.0099")).replace("  Past spread               0.12", lines)
+}
+
+test "with too few values and no stated spread, there are no limits, and nothing passes" {
+  few = sample_of([("1500", 7)])
+  expect draft_for(assessed(["1500", "1501"], "0.02", few, resistor(spread: none))).contains("""
+      Past calibrations         7, too few
+      Past mean                 unknown
+      Past spread               unknown
+      Resolution                0.001
+      Tolerance limits          1499.800 to 1500.200
+      Acceptance limits         none: too little history
+      False-accept target       0.02
+      False-accept probability  unknown
+      Quantity verdict          fail
+      Reading 1500              indeterminate
+      Reading 1501              fail
+    """)
 }
 
 test "a quantity that wasn't read says so" {

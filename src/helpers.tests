@@ -2,6 +2,7 @@ import ./acceptance { Quantity }
 import ./assessment { Assessment, Measurement, Reading }
 import ./bench { Export, ExportedQuantity, ExportedReading }
 import ./number { Number }
+import ./risk
 import ./sample { Sample }
 
 pub fn exact(text: Str) -> Number { Number.read(text) else panic("a test's number is valid") }
@@ -17,18 +18,23 @@ pub fn sample_of(values: [(Str, Int)]) -> Sample {
 }
 
 // The resistor example of JCGM 106.
-pub fn resistor(resolution: Str = "0.001") -> Quantity {
-  Quantity.new(exact("1499.8"), exact("1500.2"), exact(resolution), 0.12, 0.04)
+pub fn resistor(resolution: Str = "0.001", spread: risk.Deviation? = 0.12) -> Quantity {
+  Quantity.new(exact("1499.8"), exact("1500.2"), exact(resolution), spread, 0.04)
 }
 
-pub fn assessed(texts: [Str], target: Str, sample: Sample? = none) -> Assessment {
+pub fn assessed(
+  texts: [Str],
+  target: Str,
+  sample: Sample? = none,
+  quantity: Quantity = resistor(),
+) -> Assessment {
   readings = texts.map(text => Reading.read(text) else panic("a test's reading is valid"))
-  measurement = Measurement { name: "R1", unit: "ohm", quantity: resistor(), readings }
+  measurement = Measurement { name: "R1", unit: "ohm", quantity, readings }
   Assessment.new(measurement, sample, exact(target))
 }
 
 // What testdata/exports/resistor-88 holds.
-pub fn resistor_export(uncertainty: F64 = 0.04, spread: F64 = 0.12) -> Export {
+pub fn resistor_export(uncertainty: F64 = 0.04, spread: F64? = 0.12) -> Export {
   resistance = ExportedQuantity {
     line: 2,
     name: "Resistance",

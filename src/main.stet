@@ -86,7 +86,7 @@ fn run(options: Options) -> u8 {
 fn read_history(folder: grants.Readable) -> (History, Bool) {
   var history = History.new(), is_whole = true
   for name in list_names(folder) {
-    past = Record.of(read_export(folder, name)) catch problem {
+    past = Record.of(read_export(folder, name, allow_blank_spread: true)) catch problem {
       _ = report("history: {shown(name)}: {problem.message}")
       is_whole = false
       continue
@@ -189,8 +189,9 @@ fn certify(
   // **Verdict and draft.** The verdict is the instrument's, for what Python read from this export.
   // It's returned only if the draft that goes with it has been saved under the export's name.
   claim if succeeds {
-    any Bench.read_export(_, read_name) returned :ok(found) {
+    any Bench.read_export(_, read_name, allow_blank_spread) returned :ok(found) {
       read_name == name
+        and allow_blank_spread == (history is not none)
         and Calibration.of(found, history, target) returns calibration
         and result == assessment.instrument_verdict(calibration.assessments)
         and any Bench.write_draft(_, saved_name, text) returned :ok {
@@ -227,15 +228,16 @@ fn assess(
   history: History?,
   target: Number,
 ) -> (Verdict, DraftText) {
-  calibration = Calibration.of(read_export(exports, name), history, target)
+  found = read_export(exports, name, allow_blank_spread: history is not none)
+  calibration = Calibration.of(found, history, target)
   text = DraftText.of(draft.of(name.utf8_lossy(), calibration))
     else fail Problem { message: "the draft would be over {bench.max_draft_mib} MiB" }
 
   (calibration.verdict(), text)
 }
 
-fn read_export(exports: grants.Readable, name: Name) -> Export {
-  match Bench.read_export(exports, name) {
+fn read_export(exports: grants.Readable, name: Name, allow_blank_spread: Bool) -> Export {
+  match Bench.read_export(exports, name, allow_blank_spread) {
     :ok(found) => found
     :failed(problem) => fail problem
     :timed_out | :canceled | :malformed => fail no_answer()

@@ -19,7 +19,8 @@ pub spec fn matches(measurement: Measurement, exported: ExportedQuantity) -> Boo
     and Number.read(exported.lower) == some(quantity.tolerance.lower)
     and Number.read(exported.upper) == some(quantity.tolerance.upper)
     and Number.read(exported.resolution) == some(quantity.resolution)
-    and quantity.spread == exported.spread
+    and (quantity.spread is none) == (exported.spread is none)
+    and (if quantity.spread is some(spread) { exported.spread == some(spread) } else { true })
     and quantity.uncertainty == exported.uncertainty
     and measurement.readings.size == exported.readings.size
     and every at in 0..exported.readings.size {
@@ -33,7 +34,7 @@ pub spec fn is_valid(exported: ExportedQuantity) -> Bool {
     and lower.value() < upper.value()
     and Number.read(exported.resolution) is some(resolution)
     and resolution.value() > 0
-    and 1e-100 <= exported.spread <= 1e100
+    and (if exported.spread is some(spread) { 1e-100 <= spread <= 1e100 } else { true })
     and 1e-100 <= exported.uncertainty <= 1e100
     and every reading in exported.readings { Number.read(reading.text) is not none }
 }
@@ -113,7 +114,9 @@ fn measurement_of(exported: ExportedQuantity) -> Measurement {
     lower: Number.read(exported.lower) else fail not_a_number(place, "lower"),
     upper: Number.read(exported.upper) else fail not_a_number(place, "upper"),
     resolution: Number.read(exported.resolution) else fail not_a_number(place, "resolution"),
-    spread: Deviation.of(exported.spread) else fail out_of_range(place, "spread"),
+    spread: exported.spread.map(
+      spread => Deviation.of(spread) else fail out_of_range(place, "spread")
+    ),
     uncertainty: Deviation.of(exported.uncertainty)
       else fail out_of_range(place, "standard_uncertainty"),
   ) catch acceptance.QuantityError(e) {

@@ -29,6 +29,7 @@ DAMAGE = [
     ("quantities", QUANTITIES.replace("1499.8", "1600"), ", line 2: lower has to be below upper"),
     ("quantities", QUANTITIES.replace("standard_", ""), ": expected exactly one column named standard_uncertainty"),
     ("quantities", QUANTITIES.replace("0.12", "0"), ", line 2: spread has to be a positive, finite number"),
+    ("quantities", QUANTITIES.replace("0.12", " "), ", line 2: spread has to be a positive, finite number"),
     *[
         ("quantities", QUANTITIES.replace("0.04", bad), ", line 2: standard_uncertainty has to be a positive, finite number")
         for bad in ["", "0", "-0.04", "nan", "inf", "1e999", "1e-999", "0_04"]

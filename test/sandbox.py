@@ -75,7 +75,7 @@ expect_equal([state(folder) for folder in victims], before)
 make_export("private")
 os.symlink("../../private/readings.csv", "exports/a/link.csv")
 alter_module("""
-def read_export(folder):
+def read_export(folder, **options):
     try:
         open(os.path.join(folder, "link.csv")).close()
     except OSError as error:
@@ -113,10 +113,10 @@ for exception in ["MemoryError()", "RecursionError('too deep')", "KeyError('a')"
         alter_module(f"""
 real = {function}
 
-def {function}(*arguments):
+def {function}(*arguments, **options):
     if "a" in [os.path.basename(argument) for argument in arguments[:2]]:
         raise {exception}
-    return real(*arguments)
+    return real(*arguments, **options)
 """)
         code, output, errors = run("exports", "drafts")
         expect_equal((code, output), (2, "b: pass\n"))
