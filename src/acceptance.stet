@@ -54,6 +54,19 @@ pub fn Quantity.new(
 // `sample` has the past values that count, or is none if the run has no history. Returns none if
 // there are too few of them, and no stated spread either.
 pub fn Quantity.population(self, sample: Sample?) -> Population? {
+  // With enough values, the stated spread isn't used. With fewer, it's used as it is, centered.
+  claim if sample is some(past) and past.count >= 20 {
+    past.estimate(@resolution) is some(estimate)
+      and identical(result, some(estimate.population(@tolerance.lower, @tolerance.upper)))
+  } else if @spread is some(stated) {
+    result is some(population)
+      and population.spread == stated
+      and identical(population.above_lower, @tolerance.width().float() / 2.0)
+      and identical(population.below_upper, population.above_lower)
+  } else {
+    result is none
+  }
+
   if sample?.estimate(@resolution) is some(estimate) {
     return estimate.population(@tolerance.lower, @tolerance.upper)
   }

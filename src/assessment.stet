@@ -50,6 +50,9 @@ pub fn Assessment.new(
 }
 
 pub fn acceptance_for(quantity: Quantity, sample: Sample?, target: Number) -> Acceptance? {
+  // **No guessing.** It's none exactly when there are too few values, and no stated spread.
+  claim (result is none) == (quantity.spread is none and (sample?.count else 0) < 20)
+
   quantity.acceptance(try quantity.population(sample), target)
 }
 

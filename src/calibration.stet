@@ -1,9 +1,10 @@
 // Assesses each quantity of an export.
-import ./assessment { Assessment, Verdict }
+import ./assessment { Assessment, Measurement, Verdict }
 import ./bench { Export, ExportedQuantity }
 import ./history { History, Identity, Kind }
 import ./number { Number }
 import ./record { Filled, Record, is_sound, matches, spells }
+import ./sample { Sample }
 
 pub data Calibration { model: Filled, serial: Filled, date: Filled, assessments: List<Assessment> }
 
@@ -33,6 +34,17 @@ pub fn Calibration.of(found: Export, history: History?, target: Number) -> Calib
   // **Nothing lost.** It has the export's quantities and readings, in order, and no others.
   claim if succeeds { result.is_of(found, target) }
 
+  // **Own history.** Each quantity gets the past values of its own kind, less this calibration's.
+  claim if succeeds {
+    every assessment in result.assessments {
+      assessment.sample == sample_from(
+        history,
+        Identity.new(found.model, found.serial, found.date),
+        assessment.measurement,
+      )
+    }
+  }
+
   // **No bad pass.** An instrument passes only if each quantity was read, and the station wrote no
   // reading that's out of tolerance. It fails exactly when the station did write one.
   claim if succeeds and result.verdict() == :passed {
@@ -57,8 +69,15 @@ pub fn Calibration.of(found: Export, history: History?, target: Number) -> Calib
   Record { model, serial, date, measurements } = Record.of(found)
   identity = Identity.new(model, serial, date)
   var assessments = List<Assessment>()
-  for measurement in take measurements {
-    sample = history?.sample_for(identity, Kind.of(identity, measurement))
+  for done, measurement in take measurements {
+    invariant assessments.size == done
+    invariant every at in 0..done {
+      assessments[at].target == target
+        and matches(assessments[at].measurement, found.quantities[at])
+        and assessments[at].sample == sample_from(history, identity, assessments[at].measurement)
+    }
+
+    sample = sample_from(history, identity, measurement)
     assessments.push(Assessment.new(measurement, sample, target))
   }
 
@@ -69,6 +88,15 @@ pub fn Calibration.of(found: Export, history: History?, target: Number) -> Calib
   }
 
   Calibration { model, serial, date, assessments }
+}
+
+pub fn sample_from(history: History?, identity: Identity, measurement: Measurement) -> Sample? {
+  claim (result is none) == (history is none)
+  claim if history is some(past) and result is some(sample) {
+    past.has_others_in(sample, Kind.of(identity, measurement), identity)
+  }
+
+  history?.sample_for(identity, Kind.of(identity, measurement))
 }
 
 proof fn fails_out_of_tolerance(assessment: Assessment, exported: ExportedQuantity) {

@@ -36,20 +36,41 @@ claim never uses Bench.write_draft except [certify]
 fn main() -> u8 {
   // The exports are all those that Python listed, and the target is the command line's.
   claim before certify_each(_, _, names, _, target) {
-    any Bench.list_exports returned :ok(listed) { names == listed }
+    last Bench.list_exports returned :ok(listed)
+      and names == listed
       and any cli.read<Options> returned options { Number.read(options.target) == some(target) }
-      and check_apart returned _
+      and check_apart(label: "EXPORTS") returned _
+  }
+
+  // **The history.** With --history, no draft is written until it's been read, and is known to be
+  // apart from the drafts. Without that option there's none.
+  claim before certify_each(_, _, _, history, _) {
+    any cli.read<Options> returned options {
+      if options.history is none {
+        history is none
+      } else {
+        check_apart(label: "--history") returned _
+          and any read_history returned (past, _) { identical(history, some(past)) }
+      }
+    }
+  }
+
+  claim before read_history(_, names) {
+    last Bench.list_exports returned :ok(listed) and names == listed
   }
 
   claim certify_each.calls.size <= 1
-  claim every certify_each returned exit_code { result == exit_code }
+  claim every certify_each returned exit_code {
+    result == if any read_history returned (_, is_whole) { not is_whole } { 2 } else { exit_code }
+  }
+
   claim certify_each called or result == 2
 
   // **No false all-clear.** It exits with 0 only if there are exports, and each of them passed.
   claim if result == 0 {
-    any Bench.list_exports returned :ok(names) {
-      names.size > 0 and every name in names { certify(name: name) returned :passed }
-    }
+    last Bench.list_exports returned :ok(names)
+      and names.size > 0
+      and every name in names { certify(name: name) returned :passed }
   }
 
   options = cli.read<Options>("guardband") catch e { return cli.report(e) }
@@ -65,7 +86,8 @@ fn run(options: Options) -> u8 {
   if options.history is some(folder) {
     (history, is_whole) = {
       check_apart("--history", folder.path(), options.drafts.path())
-      read_history(grants.readable(folder.path()))
+      past = grants.readable(folder.path())
+      read_history(past, list_names(past))
     } catch e {
       fail Problem { message: "history: {folder.text()}: {e.message}" }
     }
@@ -83,9 +105,18 @@ fn run(options: Options) -> u8 {
 }
 
 // Reports each past export that has to be left out. The Bool is true if there were none.
-fn read_history(folder: grants.Readable) -> (History, Bool) {
+fn read_history(folder: grants.Readable, names: [Name]) -> (History, Bool) {
+  // **Whole or left out.** Each is tried, and is added exactly if it passes an export's checks.
+  claim every name in names { Bench.read_export(name: name) called }
+  claim before History.add(_, past) { last Record.of returned record and identical(past, record) }
+  claim after Record.of returned record {
+    any History.add(_, past) returned _ { identical(past, record) }
+  }
+
+  claim result.1 == not (read_export failed _ or Record.of failed _)
+
   var history = History.new(), is_whole = true
-  for name in list_names(folder) {
+  for name in names {
     past = Record.of(read_export(folder, name, allow_blank_spread: true)) catch problem {
       _ = report("history: {shown(name)}: {problem.message}")
       is_whole = false

@@ -33,10 +33,31 @@ pub fn Sample.minus(self, value: Number) -> Sample {
 
 pub data Fraction { top: Integer, bottom: Integer }
 
+pub spec fn Fraction.is_written(self, top: Int, bottom: Int) -> Bool {
+  @top.value() == top and @bottom.value() == bottom
+}
+
 // The mean is in a Number's units, and the variance in their square.
 pub data Estimate { mean: Fraction, variance: Fraction }
 
 pub fn Sample.estimate(self, resolution: Number) -> Estimate? {
+  spec n = @count
+  spec scatter = n * @sum_of_squares.value() - @sum.value() * @sum.value()
+  spec step_squared = resolution.value() * resolution.value()
+
+  // **Enough history.** A population is learned from 20 values or more, and never from fewer.
+  claim (result is not none) == (n >= 20)
+
+  // **Exact estimate.** The variance divides by n - 1, and is at least that of half a step.
+  claim if result is some(estimate) {
+    estimate.mean.is_written(@sum.value(), n)
+      and if 4 * scatter < step_squared * (n * (n - 1)) {
+        estimate.variance.is_written(step_squared, 4)
+      } else {
+        estimate.variance.is_written(scatter, n * (n - 1))
+      }
+  }
+
   if @count < enough_values { return none }
   count = Integer.from_int(@count)
   found = Fraction {
