@@ -27,7 +27,7 @@ It exits with 0 if every instrument passes, with 1 if any fails or is indetermin
 
 A reading is **pass** inside the acceptance limits, **fail** outside the tolerance, and otherwise **indeterminate**. If even the narrowest limits miss the target, the draft says that the quantity is unable to meet it, and none of its readings pass.
 
-The probability is the chance that a unit is both out of tolerance and passed, for a normal population that's centered in the tolerance. NOTES.md lists these assumptions.
+The probability is the chance that a unit is both out of tolerance and passed, for a normal population. That's centered in the tolerance, unless it's learned from history. NOTES.md lists these assumptions.
 
 ## The exports
 Each folder inside the one that you name is one instrument's export. It has three CSV files in UTF-8, each with a header row, and each of at most 16 MiB (16,777,216 bytes). A cell may be quoted, but can't have a line break in it. testdata/exports has samples.
@@ -40,33 +40,66 @@ Each folder inside the one that you name is one instrument's export. It has thre
 
 `model`, `serial` and `date` are copied as written. If one is blank, the export is refused.
 
-`lower` and `upper` are the tolerance limits, and `resolution` is the smallest step between two readings. `standard_uncertainty` is for k = 1. `spread` is the standard deviation of the units' true values, which are taken to be normal and centered in the tolerance. No uncertainty is subtracted from it, so if you give the spread of past readings instead, the stated probability can be too low. All are required, and are in the quantity's unit.
+`lower` and `upper` are the tolerance limits, and `resolution` is the smallest step between two readings. `standard_uncertainty` is for k = 1. `spread` is the standard deviation of the units' true values, which are taken to be normal and centered in the tolerance. No uncertainty is subtracted from it, so if you give the spread of past readings instead, the stated probability can be too low. All are in the quantity's unit, and all are required, except that `spread` may be blank with `--history`.
 
 `reading_count` is the number of readings in readings.csv, over all quantities, not counting the header or blank rows. Write it in the digits 0 to 9, with leading zeros if you like. If it's wrong, the export is refused.
 
 **Have your stations write the count if they can.** Without it, a readings.csv that's cut short at the end of a line can't be told from a whole one, so a failing reading can be lost unnoticed, and the instrument can pass. The count doesn't cover quantities.csv: if a quantity's row is lost and it has no readings, nothing shows that.
+
+## Learning from past calibrations
+Instruments drift. With `--history DIR`, each quantity's mean and spread come from the past exports in DIR, which have the same form as above. DIR may be the exports folder itself, or hold none. It's only read, and it and the drafts folder can't be inside each other. The draft then has lines like these:
+
+      Past calibrations         24
+      Past mean                 10.001250
+      Past spread               0.003912
+
+Each past calibration of the same model, quantity, unit and tolerance limits gives one value, its first reading. The calibration that's being assessed doesn't count, and nor does a value that's further outside the tolerance than the tolerance is wide. NOTES.md has the exact rules.
+
+| Values | The population |
+|-|-|
+| 20 or more | is normal, with their mean and sample standard deviation, or half the resolution if that's larger. The stated `spread` isn't used. |
+| fewer | is centered, with the stated `spread`. |
+| fewer, and `spread` is blank | is unknown. There are no acceptance limits, so each reading is indeterminate, or fails if it's out of tolerance. |
+
+**History gives only an estimate, so the true risk can be higher than the draft says.** A few dozen values can understate the spread or the drift by chance, the units may not be normal, and they may have drifted since. The probability makes no allowance for any of that.
+
+A past export that would be refused for its files is left out and reported. The run goes on, and exits with 2.
+
+## What it costs
+These are rough figures from one machine. The only limit on an export is the 16 MiB for each file, and one that's within it is read and assessed whole, even if its draft then turns out to be too large.
+
+| Input | Cost |
+|-|-|
+| A history of 5,000 exports, of 40 quantities each | 6 s to read |
+| Each quantity that's assessed | about 1.3 ms if its limits are narrowed, and up to twice that with a learned mean |
+| A readings.csv at the limit, with 4 million readings | about 20 s and up to 1.8 GB, whether it's assessed or in the history |
+| A quantities.csv at the limit | over 10 minutes to assess, or 25 s and over 800 MB to read as history |
 
 ## How far it's checked
 The proofs start at what the Python module returns, and end at what's printed and the text that Python is given to save. They don't rule out a panic, which stops the run with exit code 101.
 
 **Proved**
 - Acceptance limits lie within the tolerance limits, and the lower never exceeds the upper. The guard band is the same on both sides, and is a whole number of steps of the resolution. The search for it always ends.
-- The computed false-accept probability at the chosen limits is at most the target, and if they were narrowed, one step wider would miss it. A quantity is unable only if its narrowest limits miss it. The probability is computed for a window half a step beyond each limit, with the quantity's own tolerance, spread and uncertainty. The figure is never above 1. That it's the true probability, rounded up, is only tested.
+- The computed false-accept probability at the chosen limits is at most the target, and if they were narrowed, one step wider would miss it. A quantity is unable only if its narrowest limits miss it. The probability is computed for a window half a step beyond each limit, with the quantity's own tolerance, population and uncertainty. The figure is never above 1. That it's the true probability, rounded up, is only tested.
 - A reading passes exactly when it's inside its acceptance limits, and fails exactly when it's out of tolerance. An instrument passes exactly when it has quantities, each has a reading, and every reading passes.
-- A number has exactly the value of its sign, digits and exponent, is compared exactly, and is refused for its size only if it has too many digits. The standard library splits the text into those parts, and which spellings it takes is only tested. Uncertainties and spreads are floats.
+- A number has exactly the value of its sign, digits and exponent, is compared exactly, and is refused for its size only if it has too many digits. The standard library splits the text into those parts, and which spellings it takes is only tested. Uncertainties and stated spreads are floats.
 - Every quantity and reading that Python returns is assessed, with each column in its place, against the target on the command line. If one has a bad number, the export is refused whole. An instrument that's assessed fails exactly when one of those readings is out of tolerance.
 - If Python returns a `reading_count`, the export is assessed only if that's all digits, and is exactly the number of readings that are assessed. Finding the column is only tested.
 - An instrument gets a verdict only if its model, serial and date aren't blank once trimmed.
+- Each past export that Python lists is tried, and is added to the history exactly if it passes the same checks as an export. With `--history`, no draft is written until that's done.
+- A past calibration gives at most one value for a model, quantity, unit and tolerance: its first reading, unless that's too far out. Of the exports with one serial and date, the first that's added and has a reading is kept. That they're added in the order of their names is only tested.
+- The count, sum and sum of squares that a quantity's limits are chosen from are exactly those of the other calibrations' values. So readings under its own serial and date play no part in them.
+- With 20 values or more, the mean and variance are worked out exactly from those sums, dividing by n − 1, and the spread is raised to half the resolution. With fewer, or with no history, the stated spread is used, centered, and if that's blank there are no acceptance limits. Turning the mean and variance into floats for the probability is only tested, as is rounding them for the draft.
 - A draft has the instrument's model, serial, date and verdict, each quantity's acceptance limits and verdict, and a line for each reading with its verdict. How a line, a verdict or a limit is written out is only tested, as are the draft's other lines.
 - Every export that Python lists is tried. The verdict that's printed for it is its instrument's, and is printed only once Python says that its draft is saved. For a refused export, Python is asked to save a draft that gives the reason. That a sound export always gets a verdict is only tested, as is how its line is written out.
-- Once the exports are listed, the exit code is 2 if any had a problem or a verdict couldn't be printed, or else 0 if all passed, or else 1. A run that's refused before that, or finds no exports, exits with 2.
+- Once the exports are listed, the exit code is 2 if any had a problem, a past export was left out or a verdict couldn't be printed, or else 0 if all passed, or else 1. A run that's refused before that, or finds no exports, exits with 2.
 
 **Checked as it runs**
-- The kernel's sandbox lets Python write only in the drafts folder. A test has a hostile module try 14 ways to change files elsewhere. A hard link that someone puts in the drafts folder counts as inside it, so there it's the module that keeps the other file safe, by replacing the link.
-- The uncertainties and spreads that Python returns are positive and finite. The module refuses other exports itself, so the program panics if one gets through.
+- The kernel's sandbox lets Python write only in the drafts folder. A test has a hostile module try 14 ways to change files elsewhere, including the history. A hard link that someone puts in the drafts folder counts as inside it, so there it's the module that keeps the other file safe, by replacing the link.
+- The uncertainties and spreads that Python returns are positive and finite, and a spread is blank only with `--history`. The module refuses other exports itself, so the program panics if one gets through.
 - An export's name from Python can't lead out of its folder, and a draft over 16 MiB isn't handed to Python. The sandbox doesn't limit how much Python writes.
 
 **Only tested**
-- The probability, against high-precision values, two other ways of integrating and a simulated lab. So is that it falls as the limits narrow, which makes the chosen limits the widest that meet the target.
+- The probability, centered or not, against high-precision values, two other ways of integrating and a simulated lab. So is that it falls as the limits narrow, which makes the chosen limits the widest that meet the target.
 - The Python module: that it finds every export, returns every row, refuses damaged or oversized files, line breaks in cells and links that lead out, and saves each draft whole or else removes the old one. Also that an exception in it spoils only one export.
-- That the exports and the drafts folder aren't inside each other, and the messages for problems.
+- That neither the exports nor the history overlaps the drafts folder, and the messages for problems.
