@@ -87,7 +87,7 @@ The proofs start at what the Python module returns, and end at what's printed an
 - If Python returns a `reading_count`, the export is assessed only if that's all digits, and is exactly the number of readings that are assessed. Finding the column is only tested.
 - An instrument gets a verdict only if its model, serial and date aren't blank once trimmed.
 - Each past export that Python lists is tried, and is added to the history exactly if it passes the same checks as an export. With `--history`, no draft is written until that's done.
-- A past calibration gives at most one value for a model, quantity, unit and tolerance: its first reading, unless that's too far out. Of the exports with one serial and date, the first that's added and has a reading is kept. That they're added in the order of their names is only tested.
+- A past calibration gives at most one value for a model, quantity, unit and tolerance: its first reading, unless that's too far out. Of the exports with one serial and date, the first that's added and has a reading is kept. That they're all gathered into one history, which starts empty, in the order of their names is only tested.
 - The count, sum and sum of squares that a quantity's limits are chosen from are exactly those of the other calibrations' values. So readings under its own serial and date play no part in them.
 - With 20 values or more, the mean and variance are worked out exactly from those sums, dividing by n − 1, and the spread is raised to half the resolution. With fewer, or with no history, the stated spread is used, centered, and if that's blank there are no acceptance limits. Turning the mean and variance into floats for the probability is only tested, as is rounding them for the draft.
 - A draft has the instrument's model, serial, date and verdict, each quantity's acceptance limits and verdict, and a line for each reading with its verdict. How a line, a verdict or a limit is written out is only tested, as are the draft's other lines.
