@@ -1,7 +1,7 @@
 # Notes
 
 ## Open questions about the spec
-1. **Is an empty folder that a refused run adds to the history acceptable?** Python's sandbox creates a missing drafts folder before the command can check it. So `--history past --drafts past/new` is refused, but leaves the empty folder past/new, which later runs report as a bad past export. The command doesn't remove it, as you ruled for the exports, since it can't tell it from one that a station has just made.
+None.
 
 ## Rules that must always hold
 1. Acceptance limits lie within the tolerance limits, and the lower never exceeds the upper.
@@ -15,14 +15,19 @@
 9. An export that states a count gets a verdict only if its draft has exactly that many readings.
 10. No draft has a verdict without a model, a serial and a date.
 11. A calibration's own readings never change its own acceptance limits.
-12. Nothing in the history is changed or removed.
+12. Nothing in the history is changed or removed. The owner accepts one exception: `--history past --drafts past/new` is refused, but leaves the empty folder past/new if it was missing. The command doesn't remove it, and later runs report it as a bad past export.
+13. Every acceptance limit is a whole multiple of its quantity's resolution, counted from zero.
+14. Where both tolerance limits are such multiples, rounding changes nothing in the quantity's verdicts or its part of the draft.
 
 ## Other rules
 - The false-accept probability is the population's joint one: the chance that a unit picked at random is both out of tolerance and passed (JCGM 106's global consumer's risk). It isn't the chance that one passed unit is bad, which can be much higher.
 - A stated spread is the standard deviation of the units' true values, which are normal and centered in the tolerance. No measurement uncertainty is subtracted from it, or from one that's learned from history. With a stated spread, the probability can be too low for a population that's off center. It can always be too low for a station that cuts digits off in place of rounding. One-sided tolerances aren't supported.
 - One target covers the run, and each quantity meets it separately. An instrument's risk over all of its quantities can be higher.
 - Each quantity has to state its resolution. It's unable to meet the target when even the narrowest limits, in steps of that, miss it.
-- Limits include their ends. The guard band is the same on both sides, and is a whole number of steps of the resolution.
+- Limits include their ends. Acceptance limits start from the tolerance limits, each rounded inward to a multiple of the resolution, since rounding outward would break rule 1. They're then narrowed by one step on both sides at a time, so the two guard bands may differ, by less than a step.
+- If no multiple of the resolution is within tolerance, the quantity is unable to meet any target, and the draft says why in place of a probability. If it has too little history as well, the draft says that instead.
+- A reading between two steps is judged as written. So one that's between a rounded limit and the tolerance limit is indeterminate.
+- Acceptance limits are written with as many places as the resolution needs. Tolerance limits get the most that either of them or the resolution needs.
 - A reading on a limit may have been rounded from half a step beyond it, and the probability counts that.
 - The probability is rounded up to four significant digits, and to at least 1e-100 and at most 1, before it's compared with the target. A target is above 0 and below 1.
 - Each reading is judged by itself, and never averaged. A quantity or an instrument has the worst verdict of its parts. A quantity with no readings is indeterminate.
@@ -40,6 +45,6 @@
 - So a second export with the same serial and date counts for a quantity that the first didn't read, but doesn't stand in for a value that's too far out. Folder names go by character code, so `B` is before `a`, and `10` before `9`. Dates aren't put in order, so a later calibration counts too.
 - With 20 values or more, the population is normal, with their mean and sample standard deviation, and the stated spread isn't used, though a bad one still refuses the export. A learned spread under half the assessed quantity's resolution is raised to that, and the draft shows the raised one. With fewer values, the stated spread is used, centered, and is never raised.
 - A `spread` may be blank only with `--history`. If there are too few values as well, the quantity has no acceptance limits, and that isn't an error.
-- A learned mean and spread are shown with two more places than the limits, rounded to nearest with halves away from zero. A mean that rounds to zero has no sign. The probability uses them unrounded.
+- A learned mean and spread are shown with two more places than the tolerance limits, rounded to nearest with halves away from zero. A mean that rounds to zero has no sign. The probability uses them unrounded.
 - A past export that would be refused for its files is left out whole, so it doesn't hide a later one with its serial and date. It's reported once, as `history: NAME: reason`, and the run goes on and exits with 2. If the history is EXPORTS itself, it's also reported as an export. The cap on drafts doesn't apply to a past export, and its links can't lead out of the history.
 - If the history can't be listed, or either it or the drafts folder is inside the other, no draft is written, the error has `history`, and the exit code is 2. A history with no exports is fine.
