@@ -182,7 +182,8 @@ fn Quantity.risk_with(self, population: Population, guard_band: Number) -> Numbe
       and both_bands.value() == tolerance.value() - window.value()
       and result == risk.upper_bound(risk.Setup {
         population,
-        guard_band: both_bands.float() / 2.0,
+        lower_band: both_bands.float() / 2.0,
+        upper_band: both_bands.float() / 2.0,
         window: window.float(),
         uncertainty: @uncertainty,
       })
@@ -192,7 +193,8 @@ fn Quantity.risk_with(self, population: Population, guard_band: Number) -> Numbe
   narrowing = guard_band.plus(guard_band).minus(@resolution)
   risk.upper_bound(risk.Setup {
     population,
-    guard_band: narrowing.float() / 2.0,
+    lower_band: narrowing.float() / 2.0,
+    upper_band: narrowing.float() / 2.0,
     window: tolerance.minus(narrowing).float(),
     uncertainty: @uncertainty,
   })

@@ -15,12 +15,13 @@ pub type Spread = F64 where 1e-101 <= it <= 1e101
 // of its own, it could lose the digits that tell it from the limits.
 pub data Population { above_lower: F64, below_upper: F64, spread: Spread }
 
-// `window` follows from the two fields before it. It's given anyway, since subtracting them as
+// `window` follows from the fields before it. It's given anyway, since subtracting them as
 // floats could lose a narrow window altogether.
 pub data Setup {
   population: Population,
   // how far each end of the window is inside the tolerance, or outside if negative
-  guard_band: F64,
+  lower_band: F64,
+  upper_band: F64,
   window: F64,  // the width of the window
   uncertainty: Deviation,
 }
@@ -53,29 +54,34 @@ pub fn upper_bound(setup: Setup) -> Number {
 
 fn probability(setup: Setup) -> F64 {
   population = setup.population
-  too_high = one_side(setup, population.below_upper)
-  is_centered = population.above_lower == population.below_upper
-  too_low = if is_centered { too_high } else { one_side(setup, population.above_lower) }
+  too_high = one_side(setup, population.below_upper, setup.upper_band)
+  is_symmetric =
+    population.above_lower == population.below_upper and setup.lower_band == setup.upper_band
+  too_low = if is_symmetric {
+    too_high
+  } else {
+    one_side(setup, population.above_lower, setup.lower_band)
+  }
 
   total = too_high + too_low
   if not (0.0 <= total <= 1.0 + margin) { panic("a probability is from 0 to 1") }
   total
 }
 
-// Adds up the accepted units above a tolerance limit that's `distance` above the mean. Those below
-// the lower limit are its mirror image.
-fn one_side(setup: Setup, distance: F64) -> F64 {
+// Adds up the accepted units above a tolerance limit that's `distance` above the mean, and
+// `guard_band` above the window. Those below the lower limit are its mirror image.
+fn one_side(setup: Setup, distance: F64, guard_band: F64) -> F64 {
   (spread, uncertainty) = (setup.population.spread, setup.uncertainty)
   limit = distance / spread
 
   // If the window reaches well beyond the tolerance, the nearest bad units are all accepted.
   // They're counted first, so that the integral covers only the part where acceptance falls off.
-  overhang = max(-setup.guard_band - certain * uncertainty, 0.0)
+  overhang = max(-guard_band - certain * uncertainty, 0.0)
   always_accepted = normal_mass(limit, overhang / spread)
 
   // The integral starts this many spreads above the center, and uncertainties above the window.
   var above_center = limit + overhang / spread
-  var above_window = max(setup.guard_band / uncertainty, -certain)
+  var above_window = max(guard_band / uncertainty, -certain)
 
   // A narrow population that's far out of tolerance would fall between the integral's points, so
   // the empty stretch before it is skipped.

@@ -13,7 +13,8 @@ fn setup_of(
     spread,
   }
 
-  Setup { population, guard_band, window: 2.0 * (half_tolerance - guard_band), uncertainty }
+  window = 2.0 * (half_tolerance - guard_band)
+  Setup { population, lower_band: guard_band, upper_band: guard_band, window, uncertainty }
 }
 
 // The expected values come from mpmath, at 150 digits, by an integral over the measured value
@@ -39,6 +40,23 @@ test "it matches values that were worked out another way" {
     (setup_of(1.0, -0.05, 0.1, 1e-9, mean: 2.0), 1.041831655e-21),
   )
 
+  expect (probability(setup) / expected - 1.0).abs() < 1e-8
+}
+
+// These come from mpmath in the same way, at 60 digits.
+test "each side has its own guard band, whether the population is centered or not" {
+  (lower_band, upper_band, spread, uncertainty, mean, expected) = each(
+    (0.05, 0.2, 0.5, 0.125, 0.0, 0.002659418209),
+    (-0.3, 0.4, 0.5, 0.125, 0.0, 0.01696697652),
+    (-0.25, 0.1, 2.0, 1e-9, 0.0, 0.04255200968),
+    (0.05, 0.2, 0.25, 0.125, 0.5, 0.0004434583133),
+    (0.2, 0.05, 0.25, 0.125, 0.5, 0.003816890425),
+    (-0.1, 0.3, 0.25, 0.125, -1.5, 0.0555568352),
+  )
+
+  population = Population { above_lower: 1.0 + mean, below_upper: 1.0 - mean, spread }
+  window = 2.0 - lower_band - upper_band
+  setup = Setup { population, lower_band, upper_band, window, uncertainty }
   expect (probability(setup) / expected - 1.0).abs() < 1e-8
 }
 
