@@ -95,6 +95,24 @@ pub fn Number.minus(self, other: Number) -> Number {
   Number { units: @units.sub(other.units) }
 }
 
+// Returns the highest multiple of `step` that's at most the number.
+pub fn Number.round_down(self, step: Number) -> Number {
+  require step.is_positive()
+  claim result.is_multiple_of(step) and result.value() <= @value() < result.value() + step.value()
+
+  division = @units.div_rem_floor(step.units) else panic("the step isn't zero")
+  Number { units: step.units.mul(division.quotient) }
+}
+
+// Returns the lowest multiple of `step` that's at least the number.
+pub fn Number.round_up(self, step: Number) -> Number {
+  require step.is_positive()
+  claim result.is_multiple_of(step) and result.value() - step.value() < @value() <= result.value()
+
+  below = @round_down(step)
+  if @is_at_most(below) { below } else { below.plus(step) }
+}
+
 // Halves the number, and rounds that down to a multiple of `step`.
 pub fn Number.half_in_steps(self, step: Number) -> Number {
   require step.is_positive()

@@ -30,6 +30,20 @@ expect exact("1.5e3").text() == "1500"
 expect exact("0.7").half_in_steps(exact("0.1")) == exact("0.3")
 expect exact("1").half_in_steps(exact("0.25")) == exact("0.5")
 
+test "a number is rounded to multiples of a step, counted from zero" {
+  (number, step, below, above) = each(
+    ("9.9986", "0.001", "9.998", "9.999"),
+    ("-20.1", "0.25", "-20.25", "-20"),
+    ("-0.4", "1", "-1", "0"),
+    ("1022", "5", "1020", "1025"),
+    ("-0.9", "0.3", "-0.9", "-0.9"),
+    ("1e-100", "3e99", "0", "3e99"),
+  )
+
+  expect exact(number).round_down(exact(step)).text() == exact(below).text()
+  expect exact(number).round_up(exact(step)).text() == exact(above).text()
+}
+
 type Exponent = Int where -100 <= it <= 80
 
 test "what's written reads back, and converts to the nearest float" (
