@@ -1,4 +1,5 @@
-// Chooses a quantity's acceptance limits, by moving both tolerance limits inward by a guard band.
+// Chooses a quantity's acceptance limits, by rounding its tolerance limits inward to multiples of
+// the resolution, and then narrowing them by whole steps.
 import ./number { Number }
 import ./risk { Deviation, Population }
 import ./sample { Sample }
@@ -75,12 +76,45 @@ pub fn Quantity.population(self, sample: Sample?) -> Population? {
   Population { above_lower: half_width, below_upper: half_width, spread: try @spread }
 }
 
-pub data Choice { guard_band: Number, limits: Limits, risk: Number }
+// Rounds the tolerance limits inward, to readings that the display can show. Returns none if it can
+// show none that's within tolerance.
+fn Quantity.widest_limits(self) -> Limits? {
+  spec step = @resolution.value()
 
-// `unable` holds the false-accept probability at the narrowest limits.
-pub type Acceptance = met(Choice) | unable(Number)
+  // **Rounded inward.** Each is the nearest multiple of the resolution that's within tolerance.
+  claim if result is some(widest) {
+    widest.lower.is_multiple_of(@resolution)
+      and widest.upper.is_multiple_of(@resolution)
+      and 0 <= widest.lower.value() - @tolerance.lower.value() < step
+      and 0 <= @tolerance.upper.value() - widest.upper.value() < step
+  }
 
-// Finds the smallest guard band, in steps of the resolution, that meets the target.
+  // **Nothing left out.** They hold every reading within tolerance that the display can show.
+  claim every shown: Number {
+    if shown.is_multiple_of(@resolution) and @tolerance.has(shown) {
+      result is some(widest) and widest.has(shown)
+    }
+  }
+
+  // **No needless rounding.** Tolerance limits that are both multiples are left as they are.
+  claim if @tolerance.lower.is_multiple_of(@resolution)
+      and @tolerance.upper.is_multiple_of(@resolution) {
+    result == some(@tolerance)
+  }
+
+  lower = @tolerance.lower.round_up(@resolution)
+  upper = @tolerance.upper.round_down(@resolution)
+  if lower.is_at_most(upper) { Limits { lower, upper } } else { none }
+}
+
+// `narrowing` is how far each limit was moved in from the widest ones.
+pub data Choice { narrowing: Number, limits: Limits, risk: Number }
+
+// `unable` holds the false-accept probability at the narrowest limits, or none if there are no
+// limits to try.
+pub type Acceptance = met(Choice) | unable(Number?)
+
+// Finds the least narrowing, in steps of the resolution, that meets the target.
 pub fn Quantity.acceptance(self, population: Population, target: Number) -> Acceptance {
   // **Within tolerance.** Acceptance limits never reach beyond the tolerance limits.
   claim if result is :met(choice) {
@@ -88,45 +122,63 @@ pub fn Quantity.acceptance(self, population: Population, target: Number) -> Acce
       and choice.limits.upper.value() <= @tolerance.upper.value()
   }
 
+  // **On the display.** Each acceptance limit is a whole multiple of the resolution.
+  claim if result is :met(choice) {
+    choice.limits.lower.is_multiple_of(@resolution)
+      and choice.limits.upper.is_multiple_of(@resolution)
+  }
+
   // **Target met.** The risk is that of the chosen limits, and is at most the target.
   claim if result is :met(choice) {
-    choice.limits.lower.value() == @tolerance.lower.value() + choice.guard_band.value()
-      and choice.limits.upper.value() == @tolerance.upper.value() - choice.guard_band.value()
-      and choice.risk == @risk_with(population, choice.guard_band)
-      and choice.risk.value() <= target.value()
+    choice.risk == @risk_with(population, choice.limits) and choice.risk.value() <= target.value()
   }
 
-  // **Whole steps.** The guard band is a whole number of steps of the resolution.
-  claim if result is :met(choice) { choice.guard_band.is_multiple_of(@resolution) }
+  // **Whole steps.** Both of the widest limits move in by the same whole number of steps.
+  claim if result is :met(choice) {
+    @widest_limits() is some(widest)
+      and choice.narrowing.is_multiple_of(@resolution)
+      and choice.limits.lower.value() == widest.lower.value() + choice.narrowing.value()
+      and choice.limits.upper.value() == widest.upper.value() - choice.narrowing.value()
+  }
 
   // **No needless narrowing.** One step less would miss the target.
-  claim if result is :met(choice) and choice.guard_band.value() > 0 {
-    @risk_with(population, choice.guard_band.minus(@resolution)).value() > target.value()
+  claim if result is :met(choice) and choice.narrowing.value() > 0 {
+    @widest_limits() is some(widest)
+      and @risk_with(population, widest.narrowed(choice.narrowing.minus(@resolution))).value()
+        > target.value()
   }
 
-  // **No giving up early.** It's unable only if the narrowest limits miss the target.
+  // **No giving up early.** It's unable only if there are no limits to try, or the narrowest miss
+  // the target.
   claim if result is :unable(least_risk) {
-    least_risk == @risk_with(population, @largest_guard_band())
-      and least_risk.value() > target.value()
+    if @widest_limits() is some(widest) {
+      least_risk is some(risk)
+        and risk == @risk_with(population, widest.narrowed(widest.most_narrowing(@resolution)))
+        and risk.value() > target.value()
+    } else {
+      least_risk is none
+    }
   }
 
   // The search always ends.
   claim terminates
 
-  var too_little = Number.zero(), enough = @largest_guard_band()
-  if @risk_with(population, too_little).is_at_most(target) {
-    return :met(@choice_with(population, too_little))
+  widest = @widest_limits() else return :unable(none)
+  var too_little = Number.zero(), enough = widest.most_narrowing(@resolution)
+  if @risk_with(population, widest.narrowed(too_little)).is_at_most(target) {
+    return :met(@choice_with(population, widest, too_little))
   }
 
-  least_risk = @risk_with(population, enough)
+  least_risk = @risk_with(population, widest.narrowed(enough))
   if not least_risk.is_at_most(target) { return :unable(least_risk) }
 
-  // The risk falls as the guard band grows, so bisect until the two ends are one step apart.
+  // The risk falls as the limits narrow, so bisect until the two ends are one step apart.
   while enough.minus(@resolution) != too_little {
     invariant 0 <= too_little.value() <= enough.value()
+    invariant 2 * enough.value() <= widest.upper.value() - widest.lower.value()
     invariant too_little.is_multiple_of(@resolution) and enough.is_multiple_of(@resolution)
-    invariant @risk_with(population, too_little).value() > target.value()
-    invariant @risk_with(population, enough).value() <= target.value()
+    invariant @risk_with(population, widest.narrowed(too_little)).value() > target.value()
+    invariant @risk_with(population, widest.narrowed(enough)).value() <= target.value()
     decreases enough.value() - too_little.value()
 
     // The ends differ by more than one step, so there's a whole step between them.
@@ -137,14 +189,14 @@ pub fn Quantity.acceptance(self, population: Population, target: Number) -> Acce
     }
 
     middle = too_little.plus(enough.minus(too_little).half_in_steps(@resolution))
-    if @risk_with(population, middle).is_at_most(target) {
+    if @risk_with(population, widest.narrowed(middle)).is_at_most(target) {
       enough = middle
     } else {
       too_little = middle
     }
   }
 
-  :met(@choice_with(population, enough))
+  :met(@choice_with(population, widest, enough))
 }
 
 proof fn multiples_differ_by_steps(low: Int, high: Int, step: Int) {
@@ -152,50 +204,62 @@ proof fn multiples_differ_by_steps(low: Int, high: Int, step: Int) {
   claim high == low or high == low + step or high >= low + 2 * step
 }
 
-fn Quantity.largest_guard_band(self) -> Number {
-  // The limits don't cross, and with one more step they would.
-  spec width = @tolerance.upper.value() - @tolerance.lower.value()
-  claim 0 <= 2 * result.value() <= width < 2 * (result.value() + @resolution.value())
-  claim result.is_multiple_of(@resolution)
+fn Limits.most_narrowing(self, step: Number) -> Number {
+  proved require step.value() > 0
 
-  @tolerance.width().half_in_steps(@resolution)
+  // The limits don't cross, and with one more step they would.
+  spec width = @upper.value() - @lower.value()
+  claim 0 <= 2 * result.value() <= width < 2 * (result.value() + step.value())
+  claim result.is_multiple_of(step)
+
+  @width().half_in_steps(step)
 }
 
-fn Quantity.choice_with(self, population: Population, guard_band: Number) -> Choice {
-  proved require 2 * guard_band.value() <= @tolerance.upper.value() - @tolerance.lower.value()
+fn Limits.narrowed(self, narrowing: Number) -> Limits {
+  proved require 2 * narrowing.value() <= @upper.value() - @lower.value()
+  claim result.lower.value() == @lower.value() + narrowing.value()
+    and result.upper.value() == @upper.value() - narrowing.value()
 
-  (lower, upper) = (@tolerance.lower.plus(guard_band), @tolerance.upper.minus(guard_band))
-  Choice { guard_band, limits: Limits { lower, upper }, risk: @risk_with(population, guard_band) }
+  Limits { lower: @lower.plus(narrowing), upper: @upper.minus(narrowing) }
+}
+
+fn Quantity.choice_with(self, population: Population, widest: Limits, narrowing: Number) -> Choice {
+  proved require 2 * narrowing.value() <= widest.upper.value() - widest.lower.value()
+
+  limits = widest.narrowed(narrowing)
+  Choice { narrowing, limits, risk: @risk_with(population, limits) }
 }
 
 // A station rounds to its resolution, so a reading that's on a limit may have been measured half a
 // step beyond it. The window is therefore a step wider than the limits.
-fn Quantity.risk_with(self, population: Population, guard_band: Number) -> Number {
-  spec lower_limit = @tolerance.lower.value() + guard_band.value()
-  spec upper_limit = @tolerance.upper.value() - guard_band.value()
+fn Quantity.risk_with(self, population: Population, limits: Limits) -> Number {
+  spec step = @resolution.value()
 
   // **Half a step.** The probability is for a window that reaches half a step beyond each limit,
   // and for this population and the quantity's own tolerance and uncertainty.
-  claim any tolerance: Number, window: Number, both_bands: Number {
-    tolerance.value() == @tolerance.upper.value() - @tolerance.lower.value()
-      and window.value() == upper_limit - lower_limit + @resolution.value()
-      and both_bands.value() == tolerance.value() - window.value()
+  claim any twice_lower: Number, twice_upper: Number, window: Number {
+    twice_lower.value() == 2 * (limits.lower.value() - @tolerance.lower.value()) - step
+      and twice_upper.value() == 2 * (@tolerance.upper.value() - limits.upper.value()) - step
+      and window.value() == limits.upper.value() - limits.lower.value() + step
       and result == risk.upper_bound(risk.Setup {
         population,
-        lower_band: both_bands.float() / 2.0,
-        upper_band: both_bands.float() / 2.0,
+        lower_band: twice_lower.float() / 2.0,
+        upper_band: twice_upper.float() / 2.0,
         window: window.float(),
         uncertainty: @uncertainty,
       })
   }
 
-  tolerance = @tolerance.width()
-  narrowing = guard_band.plus(guard_band).minus(@resolution)
   risk.upper_bound(risk.Setup {
     population,
-    lower_band: narrowing.float() / 2.0,
-    upper_band: narrowing.float() / 2.0,
-    window: tolerance.minus(narrowing).float(),
+    lower_band: @less_half_a_step(limits.lower.minus(@tolerance.lower)),
+    upper_band: @less_half_a_step(@tolerance.upper.minus(limits.upper)),
+    window: limits.width().plus(@resolution).float(),
     uncertainty: @uncertainty,
   })
+}
+
+// This subtracts before it rounds to a float, and half a step may not fit in a Number.
+fn Quantity.less_half_a_step(self, guard_band: Number) -> F64 {
+  guard_band.plus(guard_band).minus(@resolution).float() / 2.0
 }

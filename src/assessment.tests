@@ -1,4 +1,4 @@
-import ./helpers { assessed }
+import ./helpers { assessed, coarse_meter }
 
 // With this target, the acceptance limits are 1499.821 and 1500.179.
 const target = "0.0099"
@@ -19,6 +19,21 @@ test "each side of each limit has its verdict, however close the reading is" {
   )
 
   expect assessed([reading], target).verdict() == expected
+}
+
+test "a reading between two steps is judged as written" {
+  (reading, expected) = each(
+    ("9.9985", Verdict.failed),
+    ("9.9986", Verdict.indeterminate),
+    ("9.9989", Verdict.indeterminate),
+    ("9.999", Verdict.passed),
+    ("10.0004", Verdict.passed),
+    ("10.001", Verdict.passed),
+    ("10.0012", Verdict.indeterminate),
+    ("10.00141", Verdict.failed),
+  )
+
+  expect assessed([reading], "0.02", quantity: coarse_meter()).verdict() == expected
 }
 
 test "a quantity that's unable to meet its target never passes, but can fail" {

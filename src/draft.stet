@@ -69,8 +69,7 @@ fn section(assessment: Assessment) -> Text {
   (limits, risk) = match assessment.acceptance {
     some(:met(choice)) =>
       (limits_text(choice.limits, quantity), "at most {probability_text(choice.risk)}")
-    some(:unable(least_risk)) =>
-      ("none: unable to meet the target", "{probability_text(least_risk)} at the narrowest limits")
+    some(:unable(least_risk)) => ("none: unable to meet the target", least_risk_text(least_risk))
     none => ("none: too little history", "unknown")
   }
 
@@ -132,6 +131,11 @@ fn limit_places(quantity: Quantity) -> Size {
     quantity.resolution.places_needed(),
     max(tolerance.lower.places_needed(), tolerance.upper.places_needed()),
   )
+}
+
+fn least_risk_text(least_risk: Number?) -> Text {
+  risk = least_risk else return "none: no multiple of the resolution is within tolerance"
+  "{probability_text(risk)} at the narrowest limits"
 }
 
 // This is exact too, but has an exponent in place of a long run of zeros.

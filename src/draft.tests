@@ -42,6 +42,19 @@ test "a quantity that's unable to meet its target says so, and shows no limits" 
   expect text.contains("Reading 1500              indeterminate\n")
 }
 
+test "a tolerance that lies between two steps has no limits to try, and the draft says why" {
+  quantity = Quantity.new(exact("0.3"), exact("0.7"), exact("1"), 0.001, 0.001)
+  expect draft_for(assessed(["0.5", "1"], "0.9", quantity: quantity)).contains("""
+      Tolerance limits          0.3 to 0.7
+      Acceptance limits         none: unable to meet the target
+      False-accept target       0.9
+      False-accept probability  none: no multiple of the resolution is within tolerance
+      Quantity verdict          fail
+      Reading 0.5               indeterminate
+      Reading 1                 fail
+    """)
+}
+
 test "what's learned from history takes the place of the stated spread" {
   sample = sample_of([("1500.1", 12), ("1500.15", 12)])
   expect draft_for(assessed(["1500"], "0.02", sample)).contains("""

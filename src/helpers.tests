@@ -22,6 +22,11 @@ pub fn resistor(resolution: Str = "0.001", spread: risk.Deviation? = 0.12) -> Qu
   Quantity.new(exact("1499.8"), exact("1500.2"), exact(resolution), spread, 0.04)
 }
 
+// Its tolerance has a digit more than its display.
+pub fn coarse_meter() -> Quantity {
+  Quantity.new(exact("9.9986"), exact("10.0014"), exact("0.001"), 0.0007, 0.0001)
+}
+
 pub fn assessed(
   texts: [Str],
   target: Str,
