@@ -49,7 +49,8 @@ fn sections(assessments: [Assessment]) -> Text {
 fn section(assessment: Assessment) -> Text {
   // It shows the limits that the readings were judged by, or says that there are none.
   claim result.contains(field("  Acceptance limits", match assessment.acceptance {
-    some(:met(choice)) => limits_text(choice.limits, assessment.measurement.quantity)
+    some(:met(choice)) =>
+      limits_text(choice.limits, assessment.measurement.quantity.resolution.places_needed())
     some(:unable(_)) => "none: unable to meet the target"
     none => "none: too little history"
   }))
@@ -64,11 +65,13 @@ fn section(assessment: Assessment) -> Text {
   text.add(field("  Standard uncertainty", "{quantity.uncertainty}"))
   text.add(population_lines(assessment))
   text.add(field("  Resolution", quantity.resolution.text()))
-  text.add(field("  Tolerance limits", limits_text(quantity.tolerance, quantity)))
+  text.add(field("  Tolerance limits", limits_text(quantity.tolerance, tolerance_places(quantity))))
 
   (limits, risk) = match assessment.acceptance {
-    some(:met(choice)) =>
-      (limits_text(choice.limits, quantity), "at most {probability_text(choice.risk)}")
+    some(:met(choice)) => (
+      limits_text(choice.limits, quantity.resolution.places_needed()),
+      "at most {probability_text(choice.risk)}",
+    )
     some(:unable(least_risk)) => ("none: unable to meet the target", least_risk_text(least_risk))
     none => ("none: too little history", "unknown")
   }
@@ -91,7 +94,7 @@ fn population_lines(assessment: Assessment) -> Text {
 
   sample = assessment.sample else return field("  Past spread", stated)
 
-  places = limit_places(quantity) + 2
+  places = tolerance_places(quantity) + 2
   (count, mean, spread) = match sample.estimate(quantity.resolution) {
     some(estimate) => ("{sample.count}", estimate.mean_text(places), estimate.spread_text(places))
     none => ("{sample.count}, too few", center, stated)
@@ -119,13 +122,12 @@ fn field(label: Str, value: Str) -> Text {
   "{label.pad_end(26)}  {printf.replace_control_chars(value)}\n"
 }
 
-fn limits_text(limits: Limits, quantity: Quantity) -> Text {
-  places = limit_places(quantity)
+fn limits_text(limits: Limits, places: Size) -> Text {
   "{limits.lower.text(places)} to {limits.upper.text(places)}"
 }
 
-// All of a quantity's limits get the same number of places, so that they're easy to compare.
-fn limit_places(quantity: Quantity) -> Size {
+// Both tolerance limits keep all their digits, and have at least as many as the display.
+fn tolerance_places(quantity: Quantity) -> Size {
   tolerance = quantity.tolerance
   max(
     quantity.resolution.places_needed(),

@@ -1,4 +1,4 @@
-import ./helpers { assessed, exact, resistor, sample_of }
+import ./helpers { assessed, coarse_meter, exact, resistor, sample_of }
 import ./record
 
 fn draft_for(take assessment: Assessment, model: record.Filled = "SR-1500") -> Text {
@@ -33,6 +33,38 @@ test "a draft shows the readings as written, their limits and each verdict" {
     indeterminate: within tolerance but not accepted, or not read at all.
 
     """
+}
+
+test "acceptance limits are ones that the display can show" {
+  expect draft_for(assessed(["10.001"], "0.02", quantity: coarse_meter())).contains("""
+      Tolerance limits          9.9986 to 10.0014
+      Acceptance limits         9.999 to 10.001
+      False-accept target       0.02
+      False-accept probability  at most 0.01308
+    """)
+}
+
+test "acceptance limits have as many places as the resolution needs" {
+  (lower, upper, resolution, expected) = each(
+    ("-20.125", "-17.95", "0.25", "-20.00 to -18.00"),
+    ("978.5", "1022", "5.00", "980 to 1020"),
+    ("-0.0004", "0.1004", "1e-2", "0.00 to 0.10"),
+  )
+
+  quantity = Quantity.new(exact(lower), exact(upper), exact(resolution), 0.001, 0.001)
+  expect draft_for(assessed([], "0.02", quantity: quantity))
+    .contains("Acceptance limits         {expected}\n")
+}
+
+test "a past mean and spread have two more places than the tolerance limits" {
+  sample = sample_of([("10", 12), ("10.001", 12)])
+  expect draft_for(assessed(["10"], "0.5", sample, coarse_meter())).contains("""
+      Past mean                 10.000500
+      Past spread               0.000511
+      Resolution                0.001
+      Tolerance limits          9.9986 to 10.0014
+      Acceptance limits         9.999 to 10.001
+    """)
 }
 
 test "a quantity that's unable to meet its target says so, and shows no limits" {
@@ -107,7 +139,7 @@ test "a station's text can't add a line" {
 
 test "limits that are finer than the resolution keep all their digits" {
   quantity = Quantity.new(exact("-1"), exact("1.0005"), exact("0.1"), 1.0, 1.0)
-  expect limits_text(quantity.tolerance, quantity) == "-1.0000 to 1.0005"
+  expect limits_text(quantity.tolerance, tolerance_places(quantity)) == "-1.0000 to 1.0005"
 }
 
 expect probability_text(exact("1.298e-75")) == "1.298e-75"
