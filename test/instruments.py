@@ -15,9 +15,17 @@ rng = random.Random(17025)
 BEST_FIRST = ["pass", "indeterminate", "fail"]
 
 # Each quantity is JCGM 106's resistor, moved and scaled. These are distances from its center.
-TARGET, RISK = "0.0099", "0.009699"
+TARGET = "0.0099"
 TOLERANCE, ACCEPTANCE = Decimal("0.200"), Decimal("0.179")
 DISTANCES = {"0": "pass", "0.031": "pass", "0.179": "pass", "0.18": "indeterminate", "0.201": "fail"}
+
+# At a scale of 3, the center may be past a multiple of the resolution, by one of these. Each has how
+# far that moves the lower and the upper acceptance limit, and the probability, which is mpmath's.
+OFF_STEP = {
+    0: (0, 0, "0.009699"),
+    Decimal("0.001"): (Decimal("-0.001"), Decimal("0.002"), "0.009879"),
+    Decimal("0.002"): (Decimal("-0.002"), Decimal("0.001"), "0.009879"),
+}
 
 # Some differ only in ways that a careless reader might ignore.
 NAMES = ["R", "r", "R 1", "R1", "1", "1.0", "R, cold", 'R "4-wire"', "# R", "quantity", "\u03a9"]
@@ -59,6 +67,7 @@ def make_instrument(name):
         lower, upper = center - scale * TOLERANCE, center + scale * TOLERANCE
         resolution, uncertainty, spread = [str(scale * Decimal(each)) for each in ["0.001", "0.04", "0.12"]]
         rows.append([quantity, unit, lower, upper, resolution, uncertainty, spread])
+        lower_shift, upper_shift, risk = OFF_STEP[Decimal(center * 1000 % scale) / 1000]
         own = [(f"Reading {text}", verdict) for owner, text, verdict in readings if owner == quantity]
         verdicts.append(worst(verdict for _, verdict in own))
         sections += [
@@ -68,9 +77,9 @@ def make_instrument(name):
             ("Past spread", spread),
             ("Resolution", resolution),
             ("Tolerance limits", f"{lower} to {upper}"),
-            ("Acceptance limits", f"{center - scale * ACCEPTANCE} to {center + scale * ACCEPTANCE}"),
+            ("Acceptance limits", f"{center - scale * ACCEPTANCE + lower_shift} to {center + scale * ACCEPTANCE + upper_shift}"),
             ("False-accept target", TARGET),
-            ("False-accept probability", f"at most {RISK}"),
+            ("False-accept probability", f"at most {risk}"),
             ("Quantity verdict", verdicts[-1]),
             *(own or [("Readings", "none")]),
         ]
