@@ -15,7 +15,7 @@ HAIR = Decimal("1e-40")
 rng = random.Random(106)
 
 
-def false_accept(half_tolerance, half_window, spread, uncertainty, off_center):
+def false_accept(half_tolerance, window_start, window, spread, uncertainty, off_center):
     """Integrates the chance that a unit is bad, given its measured value, by Simpson's rule."""
     measured_spread = math.hypot(spread, uncertainty)
     shrink, doubt = (spread / measured_spread) ** 2, spread * uncertainty / measured_spread
@@ -26,9 +26,9 @@ def false_accept(half_tolerance, half_window, spread, uncertainty, off_center):
         distances = [half_tolerance - likeliest, half_tolerance + likeliest]
         return density * sum(math.erfc(distance / doubt / math.sqrt(2)) / 2 for distance in distances)
 
-    step = half_window / 4000
+    step = window / 8000
     weights = [1, *[4, 2] * 3999, 4, 1]
-    return step / 3 * sum(weight * height(at * step - half_window) for at, weight in enumerate(weights))
+    return step / 3 * sum(weight * height(window_start + at * step) for at, weight in enumerate(weights))
 
 
 def check_draft(path, target, lower, upper, resolution, uncertainty, spread, readings, off_center=0):
@@ -37,21 +37,28 @@ def check_draft(path, target, lower, upper, resolution, uncertainty, spread, rea
     fields = fields_of(path)
     lower, upper, resolution = Fraction(lower), Fraction(upper), Fraction(resolution)
 
-    def risk(guard_band):
-        half_tolerance = (upper - lower) / 2
-        half_window = half_tolerance - guard_band + resolution / 2
-        return false_accept(*map(float, [half_tolerance, half_window, spread, uncertainty, off_center]))
+    def risk(low, high):
+        window_start, window = low - resolution / 2 - (lower + upper) / 2, high - low + resolution
+        return false_accept(*map(float, [(upper - lower) / 2, window_start, window, spread, uncertainty, off_center]))
+
+    # These are all the limits that may be chosen, from the widest to the narrowest.
+    shown = [step * resolution for step in range(math.ceil(lower / resolution), math.floor(upper / resolution) + 1)]
+    choices = [(low, high) for low, high in zip(shown, reversed(shown)) if low <= high]
 
     # The program rounds a risk up to four digits, so it may reject one that's 0.1% under the target.
     is_unable = fields["Acceptance limits"] == "none: unable to meet the target"
-    if is_unable:
-        assert risk((upper - lower) / 2 // resolution * resolution) * 1.0011 > target, path
+    if not choices:
+        assert is_unable and "no multiple of the resolution" in fields["False-accept probability"], path
+    elif is_unable:
+        assert risk(*choices[-1]) * 1.0011 > target, path
     else:
         low, high = map(Fraction, fields["Acceptance limits"].split(" to "))
         stated = Fraction(fields["False-accept probability"].removeprefix("at most "))
-        assert lower <= low <= high <= upper and low - lower == upper - high, path
-        assert risk(low - lower) <= stated <= target, path
-        assert low == lower or risk(low - lower - resolution) * 1.0011 > target, path
+        assert lower <= low <= high <= upper and (low, high) in choices, path
+        assert risk(low, high) <= stated <= target, path
+        assert (low, high) == choices[0] or risk(low - resolution, high + resolution) * 1.0011 > target, path
+        places = next(places for places in range(100) if (resolution * 10**places).denominator == 1)
+        expect_equal([len(text.partition(".")[2]) for text in fields["Acceptance limits"].split(" to ")], [places] * 2)
 
     def verdict(reading):
         if not is_unable and low <= reading <= high:
@@ -60,17 +67,22 @@ def check_draft(path, target, lower, upper, resolution, uncertainty, spread, rea
 
     expected = [["Reading", text, verdict(Fraction(text))] for text in readings]
     expect_equal([line.split() for line in lines if line.startswith("  Reading ")], expected)
-    return {verdict for _, _, verdict in expected} | {"unable" if is_unable else "able"}
+    return {verdict for _, _, verdict in expected} | {"no steps" if not choices else "unable" if is_unable else "able"}
 
 
-def make_case(folder):
-    """Makes a quantity of any size, with a reading on each step and a hair to each side of it."""
-    resolution = Decimal(rng.choice([1, 2, 5])).scaleb(rng.randint(-15, 6))
-    steps = rng.randint(1, 60)
+def make_case(folder, is_on_steps):
+    """Makes a quantity of any size, with a reading on each step and limit, and a hair to each side of it."""
+    resolution = Decimal(rng.choice([1, 2, 3, 5, 25])).scaleb(rng.randint(-15, 6))
+    steps = rng.randint(1, 60 if is_on_steps else rng.choice([2, 60]))
     lower = resolution * rng.choice([-steps // 2, rng.randint(-(10**20), 10**20)])
-    upper = lower + steps * resolution
+    marks = [lower + step * resolution for step in range(steps + 1)]
+    upper = marks[-1]
+    if not is_on_steps:
+        first, last = sorted(rng.sample(range(101), 2))
+        lower, upper = lower + resolution * first / 100, marks[-2] + resolution * last / 100
+        marks += [lower, upper]
     uncertainty, spread = [(upper - lower) * rng.randint(2, 100) / 100 for _ in range(2)]
-    values = [lower + step * resolution + hair for step in range(steps + 1) for hair in (-HAIR, 0, HAIR)]
+    values = [mark + hair for mark in marks for hair in (-HAIR, 0, HAIR)]
     readings = [format(value, rng.choice(["f", "+E"])) for value in values]
     make_export(
         folder,
@@ -108,7 +120,7 @@ def check_learned(path, target, values, lower, upper, resolution, uncertainty, s
 
 seen, seen_with_history = set(), set()
 for target in ["0.1", "0.02", "0.001", "1e-8"]:
-    cases = [make_case(f"exports/{number}") for number in range(50)]
+    cases = [make_case(f"exports/{number}", is_on_steps=number < 50) for number in range(100)]
     code, _, errors = run("exports", "drafts", target)
     expect_equal((code, errors), (1, ""))
     for number, case in enumerate(cases):
@@ -121,5 +133,5 @@ for target in ["0.1", "0.02", "0.001", "1e-8"]:
     for number, (values, case) in enumerate(zip(histories, cases)):
         seen_with_history |= check_learned(f"drafts/{number}.txt", Fraction(target), values, *case)
 
-expect_equal(seen, {"pass", "indeterminate", "fail", "able", "unable"})
+expect_equal(seen, {"pass", "indeterminate", "fail", "able", "unable", "no steps"})
 expect_equal(seen_with_history, {*seen, "too few"})
