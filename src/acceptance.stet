@@ -104,6 +104,8 @@ fn Quantity.widest_limits(self) -> Limits? {
 
   lower = @tolerance.lower.round_up(@resolution)
   upper = @tolerance.upper.round_down(@resolution)
+  proof lower.equals_by_value(@tolerance.lower)
+  proof upper.equals_by_value(@tolerance.upper)
   if lower.is_at_most(upper) { Limits { lower, upper } } else { none }
 }
 
