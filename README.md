@@ -27,6 +27,8 @@ It exits with 0 if every instrument passes, with 1 if any fails or is indetermin
 
 A reading is **pass** inside the acceptance limits, **fail** outside the tolerance, and otherwise **indeterminate**. If even the narrowest limits miss the target, the draft says that the quantity is unable to meet it, and none of its readings pass.
 
+Each acceptance limit is a whole multiple of the resolution, so the display can show it. The tolerance limits are rounded inward to such multiples, and then narrowed by one step on both sides at a time. With a resolution of 0.001, a tolerance of 9.9986 to 10.0014 starts from 9.999 to 10.001. A reading between two steps is judged as written, so under those limits 10.0004 passes, and 10.0012 is indeterminate. A tolerance that holds no multiple is unable to meet any target.
+
 The probability is the chance that a unit is both out of tolerance and passed, for a normal population. That's centered in the tolerance, unless it's learned from history. NOTES.md lists these assumptions.
 
 ## The exports
@@ -71,7 +73,7 @@ These are rough figures from one machine. The only limit on an export is the 16 
 | Input | Cost |
 |-|-|
 | A history of 5,000 exports, of 40 quantities each | 6 s to read |
-| Each quantity that's assessed | about 1.3 ms if its limits are narrowed, and up to twice that with a learned mean |
+| Each quantity that's assessed | about 1.3 ms if its limits are narrowed, and up to twice that with a learned mean, or with guard bands that differ |
 | A readings.csv at the limit, with 4 million readings | about 20 s and up to 1.8 GB, whether it's assessed or in the history |
 | A quantities.csv at the limit | over 10 minutes to assess, or 25 s and over 800 MB to read as history |
 
@@ -79,8 +81,9 @@ These are rough figures from one machine. The only limit on an export is the 16 
 The proofs start at what the Python module returns, and end at what's printed and the text that Python is given to save. They don't rule out a panic, which stops the run with exit code 101.
 
 **Proved**
-- Acceptance limits lie within the tolerance limits, and the lower never exceeds the upper. The guard band is the same on both sides, and is a whole number of steps of the resolution. The search for it always ends.
-- The computed false-accept probability at the chosen limits is at most the target, and if they were narrowed, one step wider would miss it. A quantity is unable only if its narrowest limits miss it. The probability is computed for a window half a step beyond each limit, with the quantity's own tolerance, population and uncertainty. The figure is never above 1. That it's the true probability, rounded up, is only tested.
+- Acceptance limits lie within the tolerance limits, and the lower never exceeds the upper. The search for them always ends.
+- Each acceptance limit is a whole multiple of the resolution. They start from the outermost multiples within tolerance, and both move in by the same whole number of steps. If both tolerance limits are multiples, they start from those, so the two guard bands are equal.
+- The computed false-accept probability at the chosen limits is at most the target, and if they were narrowed, one step wider would miss it. A quantity is unable only if its narrowest limits miss it, or no multiple of the resolution is within tolerance. The probability is computed for a window half a step beyond each limit, with the quantity's own tolerance, population and uncertainty. The figure is never above 1. That it's the true probability, rounded up, is only tested.
 - A reading passes exactly when it's inside its acceptance limits, and fails exactly when it's out of tolerance. An instrument passes exactly when it has quantities, each has a reading, and every reading passes.
 - A number has exactly the value of its sign, digits and exponent, is compared exactly, and is refused for its size only if it has too many digits. The standard library splits the text into those parts, and which spellings it takes is only tested. Uncertainties and stated spreads are floats.
 - Every quantity and reading that Python returns is assessed, with each column in its place, against the target on the command line. If one has a bad number, the export is refused whole. An instrument that's assessed fails exactly when one of those readings is out of tolerance.
@@ -100,6 +103,6 @@ The proofs start at what the Python module returns, and end at what's printed an
 - An export's name from Python can't lead out of its folder, and a draft over 16 MiB isn't handed to Python. The sandbox doesn't limit how much Python writes.
 
 **Only tested**
-- The probability, centered or not, against high-precision values, two other ways of integrating and a simulated lab. So is that it falls as the limits narrow, which makes the chosen limits the widest that meet the target.
+- The probability, centered or not and with equal guard bands or not, against high-precision values, two other ways of integrating and a simulated lab. So is that it falls as the limits narrow, which makes the chosen limits the widest that meet the target.
 - The Python module: that it finds every export, returns every row, refuses damaged or oversized files, line breaks in cells and links that lead out, and saves each draft whole or else removes the old one. Also that an exception in it spoils only one export.
 - That neither the exports nor the history overlaps the drafts folder, and the messages for problems.
