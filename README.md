@@ -81,21 +81,31 @@ These are rough figures from one machine. The only limit on an export is the 16 
 The proofs start at what the Python module returns, and end at what's printed and the text that Python is given to save. They don't rule out a panic, which stops the run with exit code 101.
 
 **Proved**
+
+Limits and verdicts:
 - Acceptance limits lie within the tolerance limits, and the lower never exceeds the upper. The search for them always ends.
-- Each acceptance limit is a whole multiple of the resolution. They start from the outermost multiples within tolerance, and both move in by the same whole number of steps. If both tolerance limits are multiples, they start from those, so the two guard bands are equal.
-- The computed false-accept probability at the chosen limits is at most the target, and if they were narrowed, one step wider would miss it. A quantity is unable only if its narrowest limits miss it, or no multiple of the resolution is within tolerance. The probability is computed for a window half a step beyond each limit, with the quantity's own tolerance, population and uncertainty. The figure is never above 1. That it's the true probability, rounded up, is only tested.
-- A reading passes exactly when it's inside its acceptance limits, and fails exactly when it's out of tolerance. An instrument passes exactly when it has quantities, each has a reading, and every reading passes.
-- A number has exactly the value of its sign, digits and exponent, is compared exactly, and is refused for its size only if it has too many digits. The standard library splits the text into those parts, and which spellings it takes is only tested. Uncertainties and stated spreads are floats.
-- Every quantity and reading that Python returns is assessed, with each column in its place, against the target on the command line. If one has a bad number, the export is refused whole. An instrument that's assessed fails exactly when one of those readings is out of tolerance.
-- If Python returns a `reading_count`, the export is assessed only if that's all digits, and is exactly the number of readings that are assessed. Finding the column is only tested.
+- Each acceptance limit is a whole multiple of the resolution. They start from the outermost multiples within tolerance, and both move in by the same whole number of steps. So if both tolerance limits are multiples, the two guard bands are equal.
+- The computed false-accept probability at the chosen limits is at most the target, and if they were narrowed, one step wider would miss it. It counts half a step beyond each limit, and is never above 1. That it's the true probability, rounded up, is only tested.
+- A quantity is unable to meet the target only if its narrowest limits miss it, or no multiple of the resolution is within tolerance.
+- A reading passes exactly when it's inside its acceptance limits, and fails exactly when it's out of tolerance. An instrument fails exactly when one of its readings does. It passes exactly when it has quantities, each has a reading, and every reading passes.
+
+Exports:
+- Limits, resolutions and readings keep exactly the value of their sign, digits and exponent, and are compared exactly. Which spellings count as numbers is only tested. Uncertainties and stated spreads are floats.
+- Every quantity and reading that Python returns is assessed, with no columns mixed up, against the target on the command line. One bad number refuses the whole export. A limit, resolution or reading is too long only if it has over 100 digits on a side of its point.
+- An export with a `reading_count` is assessed only if that's all digits, and is exactly the number of readings that are assessed. Finding the column is only tested.
 - An instrument gets a verdict only if its model, serial and date aren't blank once trimmed.
-- Each past export that Python lists is tried, and is added to the history exactly if it passes the same checks as an export. With `--history`, no draft is written until that's done.
-- A past calibration gives at most one value for a model, quantity, unit and tolerance: its first reading, unless that's too far out. Of the exports with one serial and date, the first that's added and has a reading is kept. That they're all gathered into one history, which starts empty, in the order of their names is only tested.
-- The count, sum and sum of squares that a quantity's limits are chosen from are exactly those of the other calibrations' values. So readings under its own serial and date play no part in them.
-- With 20 values or more, the mean and variance are worked out exactly from those sums, dividing by n − 1, and the spread is raised to half the resolution. With fewer, or with no history, the stated spread is used, centered, and if that's blank there are no acceptance limits. Turning the mean and variance into floats for the probability is only tested, as is rounding them for the draft.
-- A draft has the instrument's model, serial, date and verdict, each quantity's acceptance limits and verdict, and a line for each reading with its verdict. How a line, a verdict or a limit is written out is only tested, as are the draft's other lines.
-- Every export that Python lists is tried. The verdict that's printed for it is its instrument's, and is printed only once Python says that its draft is saved. For a refused export, Python is asked to save a draft that gives the reason. That a sound export always gets a verdict is only tested, as is how its line is written out.
-- Once the exports are listed, the exit code is 2 if any had a problem, a past export was left out or a verdict couldn't be printed, or else 0 if all passed, or else 1. A run that's refused before that, or finds no exports, exits with 2.
+
+History:
+- With `--history`, every past export that Python lists is tried before any draft is written. One that Python returns goes into the history exactly if its numbers, count, model, serial and date pass the same checks as an export's.
+- A past calibration gives at most one value for a model, quantity, unit and tolerance: its first reading, unless that's too far out. Where several exports with that reading share a serial and a date, the first to be read is kept.
+- A quantity's past values are exactly those of the other calibrations. Readings under its own serial and date aren't among them.
+- With 20 values or more, their mean and sample variance are exact, and a spread under half the resolution is raised to that. With fewer, or with no history, the population is centered, with the stated spread, and if that's blank there are no acceptance limits.
+- These steps are proved one by one, and joining them up is only tested. That covers reading the past exports in the order of their names, gathering them into one history, turning the mean and variance into floats, and **that the acceptance limits are chosen for the population that these rules give**.
+
+Drafts and the run:
+- A draft has the instrument's model, serial, date and verdict, each quantity's acceptance limits and verdict, and a line for each reading with its verdict. How these are written out is only tested. So are its other lines, including the probability and the past mean and spread.
+- Every export that Python lists is tried, unless the whole run is refused. The verdict that's printed for it is its instrument's, and is printed only once Python says that its draft is saved. For a refused export, Python is asked to replace the old draft.
+- The exit code is 2 if the run is refused or finds no exports, an export has a problem, a past export is left out or a verdict can't be printed. Otherwise it's 0 if every instrument passes, and 1 if not.
 
 **Checked as it runs**
 - The kernel's sandbox lets Python write only in the drafts folder. A test has a hostile module try 14 ways to change files elsewhere, including the history. A hard link that someone puts in the drafts folder counts as inside it, so there it's the module that keeps the other file safe, by replacing the link.
@@ -105,4 +115,6 @@ The proofs start at what the Python module returns, and end at what's printed an
 **Only tested**
 - The probability, centered or not and with equal guard bands or not, against high-precision values, two other ways of integrating and a simulated lab. So is that it falls as the limits narrow, which makes the chosen limits the widest that meet the target.
 - The Python module: that it finds every export, returns every row, refuses damaged or oversized files, line breaks in cells and links that lead out, and saves each draft whole or else removes the old one. Also that an exception in it spoils only one export.
-- That neither the exports nor the history overlaps the drafts folder, and the messages for problems.
+- That the exports and the history are each read from the folder that you named, and that neither overlaps the drafts folder.
+- That nothing sound is refused, whether it's a run, an export or a past export with a blank spread.
+- The lines that are printed, the messages for problems, and that a refused export's draft gives the reason and no verdict.
