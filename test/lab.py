@@ -37,11 +37,14 @@ def fields_of(draft):
     return {line[:28].strip(): line[28:] for line in Path(draft).read_text("utf-8").splitlines()}
 
 
+def command_for(exports, drafts, target="0.02", history=None):
+    command = [os.environ["PROGRAM"], exports, "--drafts", drafts, "--target", target]
+    return command if history is None else [*command, "--history", history]
+
+
 def run(exports, drafts, target="0.02", history=None, **options):
     """Returns the exit code, the output and the errors. `options` are for subprocess.run."""
-    command = [os.environ["PROGRAM"], exports, "--drafts", drafts, "--target", target]
-    if history is not None:
-        command += ["--history", history]
+    command = command_for(exports, drafts, target, history)
     done = subprocess.run(command, capture_output=True, encoding="utf-8", timeout=300, **options)
     return done.returncode, done.stdout, done.stderr
 

@@ -5,24 +5,11 @@ The real module never tries, so this runs a copy of the built program with hosti
 """
 import json
 import os
-import shutil
 from pathlib import Path
 
 import hostile
+from altered import MODULE, alter_module
 from lab import expect_equal, make_export, run
-
-built = os.environ["PROGRAM"]
-os.mkdir("program")
-os.environ["PROGRAM"] = copy = os.path.abspath(shutil.copy(built, "program"))
-shutil.copytree(f"{built}.foreign", f"{copy}.foreign", symlinks=True)
-[MODULE] = Path("program").rglob("benchcert.py")
-REAL = MODULE.read_text()
-
-
-def alter_module(code):
-    MODULE.write_text(f"{REAL}\n{code}\n")
-    for compiled in MODULE.parent.glob("__pycache__/benchcert.*"):
-        compiled.unlink()
 
 
 def make_victim(folder):
