@@ -48,6 +48,11 @@ Each folder inside the one that you name is one instrument's export. It has thre
 
 **Have your stations write the count if they can.** Without it, a readings.csv that's cut short at the end of a line can't be told from a whole one, so a failing reading can be lost unnoticed, and the instrument can pass. The count doesn't cover quantities.csv: if a quantity's row is lost and it has no readings, nothing shows that.
 
+## While the stations are working
+An export that's moved, replaced or rewritten while it's being read is refused, with `changed` in the reason, and so is a past export. Run the command again.
+
+**An export that stands half rewritten throughout its reading can't be told from a whole one,** so one instrument's serial can still meet another's readings. Have your stations write each export under a hidden name, and rename it when it's whole. Changes are found by the files' contents, and by their times and their folder's. So one that's undone again during the reading can be missed, if it's within one tick of the disk's clock, or is to a link that another link leads through.
+
 ## Learning from past calibrations
 Instruments drift. With `--history DIR`, each quantity's mean and spread come from the past exports in DIR, which have the same form as above. DIR may be the exports folder itself, or hold none. It's only read, and it and the drafts folder can't be inside each other. The draft then has lines like these:
 
@@ -115,6 +120,7 @@ Drafts and the run:
 **Only tested**
 - The probability, centered or not and with equal guard bands or not, against high-precision values, two other ways of integrating and a simulated lab. So is that it falls as the limits narrow, which makes the chosen limits the widest that meet the target.
 - The Python module: that it finds every export, returns every row, refuses damaged or oversized files, line breaks in cells and links that lead out, and saves each draft whole or else removes the old one. Also that an exception in it spoils only one export.
+- That an export is read as it stood at one moment, or else refused, while a station moves, replaces or rewrites it.
 - That the exports and the history are each read from the folder that you named, and that neither overlaps the drafts folder.
 - That nothing sound is refused, whether it's a run, an export or a past export with a blank spread.
 - The lines that are printed, the messages for problems, and that a refused export's draft gives the reason and no verdict.

@@ -5,6 +5,7 @@ the text that the station wrote, since a float would round them.
 """
 import contextlib
 import csv
+import hashlib
 import io
 import math
 import os
@@ -16,6 +17,7 @@ Export = namedtuple("Export", "model serial date reading_count quantities")
 Quantity = namedtuple("Quantity", "line name unit lower upper resolution uncertainty spread readings")
 Reading = namedtuple("Reading", "line text")
 
+FILES = ["instrument.csv", "quantities.csv", "readings.csv"]
 INSTRUMENT_COLUMNS = ["model", "serial", "date"]
 QUANTITY_COLUMNS = ["quantity", "unit", "lower", "upper", "resolution", "standard_uncertainty", "spread"]
 READING_COLUMNS = ["quantity", "reading"]
@@ -45,30 +47,32 @@ def list_exports(folder):
 
 
 def read_export(folder, allow_blank_spread=False):
-    """Reads one instrument's export folder. Links may lead anywhere in the folder above it.
+    """Reads one instrument's export folder, as it stood at one moment, or else refuses it.
 
-    A blank spread, if it's allowed, is returned as None.
+    Links may lead anywhere in the folder above it. A blank spread, if it's allowed, is returned as None.
     """
-    # The sizes come first, so that nothing is parsed only to be refused for a later file's size.
-    for name in ["instrument.csv", "quantities.csv", "readings.csv"]:
-        with contextlib.suppress(OSError):  # That's reported when the file is read.
-            _check_size(name, os.path.getsize(os.path.join(folder, name)))
+    stamp = stamp_export(folder)
+    try:
+        return _parse_export(folder, allow_blank_spread)
+    finally:
+        # This outranks any fault that was found, which may only be the change's doing.
+        if stamp_export(folder) != stamp:
+            raise BenchError("it changed while it was being read")
 
-    instruments = [row for _, row in _read_rows(folder, "instrument.csv", INSTRUMENT_COLUMNS, ["reading_count"])]
-    # A row with all of its cells blank has been skipped, like any other blank row.
-    if not instruments:
-        raise BenchError("instrument.csv: expected exactly one instrument, with a model, a serial and a date")
-    if len(instruments) > 1:
-        raise BenchError("instrument.csv: expected exactly one instrument")
 
-    quantities = _read_quantities(folder, allow_blank_spread)
-    for line, row in _read_rows(folder, "readings.csv", READING_COLUMNS):
-        if row["quantity"] not in quantities:
-            raise BenchError(f"readings.csv, line {line}: that quantity isn't in quantities.csv")
-        quantities[row["quantity"]].readings.append(Reading(line, row["reading"]))
+def stamp_export(folder):
+    """Returns a text that's different once the export has changed. It refuses a file that's too large.
 
-    [row] = instruments
-    return Export(row["model"], row["serial"], row["date"], row.get("reading_count"), list(quantities.values()))
+    The times show a change that's been undone, and the contents show one that the times miss.
+    """
+    paths = [os.path.join(folder, name) for name in FILES]
+    # The sizes come first, so that nothing is read only to be refused for a later file's size.
+    for name, path in zip(FILES, paths):
+        with contextlib.suppress(OSError):  # That's reported when the file is parsed.
+            _check_size(name, os.path.getsize(path))
+
+    details = [_details(look, path) for path in [folder, *paths] for look in [os.lstat, os.stat]]
+    return hashlib.sha256(repr([details, *map(_digest, paths)]).encode()).hexdigest()
 
 
 def write_draft(folder, name, text):
@@ -107,6 +111,43 @@ def _sync_folder(folder):
             os.close(descriptor)
     except OSError as error:
         raise BenchError(error.strerror) from error
+
+
+def _details(look, path):
+    try:
+        found = look(path)
+    except OSError as error:
+        return error.errno
+    return found.st_dev, found.st_ino, found.st_size, found.st_mtime_ns, found.st_ctime_ns
+
+
+def _digest(path):
+    try:
+        found = os.stat(path)
+        if not stat.S_ISREG(found.st_mode):
+            return None
+        with open(path, "rb") as file:
+            return hashlib.sha256(file.read(min(found.st_size, MAX_FILE_BYTES))).digest()
+    except OSError as error:
+        return error.errno
+
+
+def _parse_export(folder, allow_blank_spread):
+    instruments = [row for _, row in _read_rows(folder, "instrument.csv", INSTRUMENT_COLUMNS, ["reading_count"])]
+    # A row with all of its cells blank has been skipped, like any other blank row.
+    if not instruments:
+        raise BenchError("instrument.csv: expected exactly one instrument, with a model, a serial and a date")
+    if len(instruments) > 1:
+        raise BenchError("instrument.csv: expected exactly one instrument")
+
+    quantities = _read_quantities(folder, allow_blank_spread)
+    for line, row in _read_rows(folder, "readings.csv", READING_COLUMNS):
+        if row["quantity"] not in quantities:
+            raise BenchError(f"readings.csv, line {line}: that quantity isn't in quantities.csv")
+        quantities[row["quantity"]].readings.append(Reading(line, row["reading"]))
+
+    [row] = instruments
+    return Export(row["model"], row["serial"], row["date"], row.get("reading_count"), list(quantities.values()))
 
 
 def _read_quantities(folder, allow_blank_spread):
