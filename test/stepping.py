@@ -4,6 +4,7 @@ A step is listing a folder, opening an export's file, or putting a draft in its 
 each one on standard error, and waits until the script has added a byte to the run's gate file.
 """
 import atexit
+import itertools
 import os
 import signal
 import subprocess
@@ -78,3 +79,16 @@ class Run:
 
 def enter_new_lab():
     os.chdir(tempfile.mkdtemp(dir=TOP))
+
+
+def at_each_step(start):
+    """Yields a run that's held at each of its steps in turn. `start` fills a new lab and starts one."""
+    for count in itertools.count():
+        enter_new_lab()
+        run = start()
+        for _ in range(count):
+            run.step()
+        if not run.next:
+            run.finish()
+            return
+        yield run
