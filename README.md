@@ -53,6 +53,10 @@ An export that's moved, replaced or rewritten while it's being read is refused, 
 
 **An export that stands half rewritten throughout its reading can't be told from a whole one,** so one instrument's serial can still meet another's readings. Have your stations write each export under a hidden name, and rename it when it's whole. Changes are found by the files' contents, and by their times and their folder's. So one that's undone again during the reading can be missed, if it's within one tick of the disk's clock, or is to a link that another link leads through.
 
+Runs that share a drafts folder, by whatever path, take turns. One that has to wait says `waiting` once on standard error, and reads no export or history until its turn. A killed run holds nobody up. Linux serves waiting runs in the order that they came, but one that's suspended while it waits, or started within a moment of another's end, can be out of place. It still reads the exports as they are at its turn.
+
+**On a network folder, such as NFS or SMB, runs may wait only for those on the same machine,** so use each drafts folder from one machine. And a network folder's cache can hide a station's latest changes to an export.
+
 ## Learning from past calibrations
 Instruments drift. With `--history DIR`, each quantity's mean and spread come from the past exports in DIR, which have the same form as above. DIR may be the exports folder itself, or hold none. It's only read, and it and the drafts folder can't be inside each other. The draft then has lines like these:
 
@@ -108,6 +112,7 @@ History:
 - These steps are proved one by one, and joining them up is only tested. That covers reading the past exports in the order of their names, gathering them into one history, turning the mean and variance into floats, and **that the acceptance limits are chosen for the population that these rules give**.
 
 Drafts and the run:
+- Nothing is listed or read until Python says that it has locked the drafts folder, or that there's no such folder. That the lock keeps other runs out is only tested.
 - A draft has the instrument's model, serial, date and verdict, each quantity's acceptance limits and verdict, and a line for each reading with its verdict. How these are written out is only tested. So are its other lines, including the probability and the past mean and spread.
 - Every export that Python lists is tried, unless the whole run is refused. The verdict that's printed for it is its instrument's, and is printed only once Python says that its draft is saved. For a refused export, Python is asked to replace the old draft.
 - The exit code is 2 if the run is refused or finds no exports, an export has a problem, a past export is left out or a verdict can't be printed. Otherwise it's 0 if every instrument passes, and 1 if not.

@@ -5,6 +5,7 @@ the text that the station wrote, since a float would round them.
 """
 import contextlib
 import csv
+import fcntl
 import hashlib
 import io
 import math
@@ -73,6 +74,41 @@ def stamp_export(folder):
 
     details = [_details(look, path) for path in [folder, *paths] for look in [os.lstat, os.stat]]
     return hashlib.sha256(repr([details, *map(_digest, paths)]).encode()).hexdigest()
+
+
+class DraftsFolder:
+    """A folder that runs take turns to save drafts in. A turn ends with `close`, or with the process.
+
+    The lock is on the folder itself, so every path leads to the same one, and it leaves no file.
+    """
+
+    def __init__(self, path):
+        self.path, self.descriptor, self.absence = path, None, None
+
+    def lock(self, wait):
+        """Returns False if another run has the folder, and `wait` is false."""
+        try:
+            self.descriptor = os.open(self.path, os.O_RDONLY | os.O_DIRECTORY)
+            fcntl.flock(self.descriptor, fcntl.LOCK_EX if wait else fcntl.LOCK_EX | fcntl.LOCK_NB)
+        except OSError as error:
+            self.close()
+            if isinstance(error, BlockingIOError):
+                return False
+            if os.path.isdir(self.path):
+                raise BenchError(error.strerror) from error
+            # With no folder there's nobody to wait for, and each save says why it can't be made.
+            self.absence = error.strerror
+        return True
+
+    def save(self, name, text):
+        if self.absence:
+            raise BenchError(self.absence)
+        write_draft(self.path, name, text)
+
+    def close(self):
+        if self.descriptor is not None:
+            os.close(self.descriptor)
+            self.descriptor = None
 
 
 def write_draft(folder, name, text):

@@ -5,6 +5,8 @@ from contextlib import contextmanager
 import benchcert
 from stet import Export, ExportedQuantity, ExportedReading, Problem
 
+Drafts = benchcert.DraftsFolder
+
 
 @contextmanager
 def errors_as_problems():
@@ -15,6 +17,12 @@ def errors_as_problems():
     except Exception as error:
         # Left alone, it would be a panic, and the exports that remain would keep their old drafts.
         raise Problem(f"the Python module failed: {error!r}") from error
+
+
+def lock_drafts(folder, wait):
+    with errors_as_problems():
+        drafts = Drafts(convert_path(folder))
+        return drafts if drafts.lock(wait) else None
 
 
 def list_exports(exports):
@@ -33,7 +41,7 @@ def read_export(exports, name, allow_blank_spread):
 
 def write_draft(drafts, name, text):
     with errors_as_problems():
-        benchcert.write_draft(convert_path(drafts), os.fsdecode(name), text)
+        drafts.save(os.fsdecode(name), text)
 
 
 def convert_path(granted):

@@ -34,7 +34,15 @@ pub type DraftText = Text where it.size <= max_draft_mib << 20
 
 pub data Problem { message: Text }
 
+// The drafts folder, which no other run can use until this is dropped. It's Python that holds the
+// lock, since it does the saving, and can wait in the kernel's queue. `io.lock` keeps no order.
+pub foreign type Drafts
+
 pub port Bench {
+  // It's none if another run has the folder, and `wait` is false.
+  lock_drafts(folder: grants.Writable, wait: Bool) writes folder within forever
+    -> ok(Drafts?) | failed(Problem)
+
   list_exports(exports: grants.Readable) reads exports within forever
     -> ok(List<Name>) | failed(Problem)
 
@@ -52,8 +60,8 @@ pub port Bench {
       }
     }
 
-  write_draft(drafts: grants.Writable, name: Name, text: DraftText) writes drafts,
-      keeps within forever -> ok | failed(Problem)
+  write_draft(drafts: Drafts, name: Name, text: DraftText) writes drafts, keeps within forever
+    -> ok | failed(Problem)
 }
 
 fn is_positive_and_finite(deviation: F64) -> Bool { deviation > 0.0 and deviation.is_finite() }

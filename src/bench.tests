@@ -26,6 +26,8 @@ test "a missing file is a problem that names it" {
 type CarelessBench { answer: Export }
 
 CarelessBench is Bench {
+  fn lock_drafts(self, _folder: grants.Writable, _wait: Bool) -> Bench.lock_drafts { :ok(none) }
+
   fn list_exports(self, _exports: grants.Readable) -> Bench.list_exports { :ok([]) }
 
   fn read_export(
@@ -37,14 +39,7 @@ CarelessBench is Bench {
     :ok(@answer)
   }
 
-  fn write_draft(
-    self,
-    _drafts: grants.Writable,
-    _name: Name,
-    _text: DraftText,
-  ) -> Bench.write_draft {
-    :ok
-  }
+  fn write_draft(self, _drafts: Drafts, _name: Name, _text: DraftText) -> Bench.write_draft { :ok }
 }
 
 fn gets_past(answer: Export) -> Bool {

@@ -5,7 +5,7 @@ import io
 import printf
 import system
 import ./assessment { Verdict }
-import ./bench { Bench, DraftText, Export, Name, Problem }
+import ./bench { Bench, DraftText, Drafts, Export, Name, Problem }
 import ./calibration { Calibration }
 import ./draft
 import ./history { History }
@@ -34,6 +34,10 @@ claim never uses certify except [certify_each]
 claim never uses Bench.write_draft except [certify]
 
 fn main() -> u8 {
+  // **Taking turns.** Nothing is listed or read until the run has the drafts folder to itself.
+  claim before Bench.list_exports(_) { Bench.lock_drafts returned :ok(some(_)) }
+  claim before Bench.read_export(_, _, _) { Bench.lock_drafts returned :ok(some(_)) }
+
   // The exports are all those that Python listed, and the target is the command line's.
   claim before certify_each(_, _, names, _, target) {
     last Bench.list_exports returned :ok(listed)
@@ -82,6 +86,10 @@ fn run(options: Options) -> u8 {
     message: "--target has to be a probability above 0 and below 1, such as 0.02",
   }
 
+  drafts = take_turn(grants.writable(options.drafts.path())) catch e {
+    fail Problem { message: "{options.drafts.text()}: it can't be locked: {e.message}" }
+  }
+
   var history: History? = none, is_whole = true
   if options.history is some(folder) {
     (history, is_whole) = {
@@ -95,13 +103,19 @@ fn run(options: Options) -> u8 {
 
   check_apart("EXPORTS", options.exports.path(), options.drafts.path())
   exports = grants.readable(options.exports.path())
-  drafts = grants.writable(options.drafts.path())
   names = list_exports(exports) catch e {
     fail Problem { message: "{options.exports.text()}: {e.message}" }
   }
 
   exit_code = certify_each(exports, drafts, names, history, target)
   if is_whole { exit_code } else { trouble }
+}
+
+// Returns once no other run is using the drafts folder.
+fn take_turn(folder: grants.Writable) -> Drafts {
+  if lock_drafts(folder, wait: false) is some(drafts) { return drafts }
+  _ = report("waiting for another run that's using the drafts folder")
+  lock_drafts(folder, wait: true) else fail no_answer()
 }
 
 // Reports each past export that has to be left out. The Bool is true if there were none.
@@ -132,7 +146,7 @@ fn read_history(folder: grants.Readable, names: [Name]) -> (History, Bool) {
 // Prints each export's verdict, or else reports its problem, and returns the exit code.
 fn certify_each(
   exports: grants.Readable,
-  drafts: grants.Writable,
+  drafts: Drafts,
   names: [Name],
   history: History?,
   target: Number,
@@ -212,7 +226,7 @@ fn check_apart(label: Str, exports: Path, drafts: Path) {
 // Writes one export's draft, and returns the instrument's verdict.
 fn certify(
   exports: grants.Readable,
-  drafts: grants.Writable,
+  drafts: Drafts,
   name: Name,
   history: History?,
   target: Number,
@@ -267,6 +281,14 @@ fn assess(
   (calibration.verdict(), text)
 }
 
+fn lock_drafts(folder: grants.Writable, wait: Bool) -> Drafts? {
+  match Bench.lock_drafts(folder, wait) {
+    :ok(drafts) => drafts
+    :failed(problem) => fail problem
+    :timed_out | :canceled | :malformed => fail no_answer()
+  }
+}
+
 fn read_export(exports: grants.Readable, name: Name, allow_blank_spread: Bool) -> Export {
   match Bench.read_export(exports, name, allow_blank_spread) {
     :ok(found) => found
@@ -289,7 +311,7 @@ fn list_names(folder: grants.Readable) -> List<Name> {
   }
 }
 
-fn save(drafts: grants.Writable, name: Name, text: DraftText) {
+fn save(drafts: Drafts, name: Name, text: DraftText) {
   problem = match Bench.write_draft(drafts, name, text) {
     :ok => return
     :failed(problem) => problem

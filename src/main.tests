@@ -3,7 +3,7 @@ import ./bench
 import ./helpers { exact, resistor_export }
 
 fn certify_resistor() -> Verdict {
-  (exports, drafts) = (grants.readable("testdata/exports"), grants.writable("drafts"))
+  (exports, drafts) = (grants.readable("testdata/exports"), take_turn(grants.writable("drafts")))
   certify(exports, drafts, copy "resistor-88".bytes, none, exact("0.02"))
 }
 
@@ -35,6 +35,12 @@ test "a draft over the cap never reaches Python" {
   Bench.read_export.answer_next(:ok(huge))
   expect certify_resistor() fails Problem { message: "the draft would be over 16 MiB" }
   expect Bench.write_draft.calls.all(call => call.args.text.size < 200)
+}
+
+test "a run that can't lock the drafts folder doesn't get a turn" {
+  no_locks = Problem { message: "No locks available" }
+  Bench.lock_drafts.answer_next(each(:failed(no_locks), :timed_out, :canceled, :malformed))
+  expect take_turn(grants.writable("drafts")) fails Problem { .. }
 }
 
 test "a target is above 0 and below 1" {

@@ -4,7 +4,7 @@ import os
 from concurrent.futures import ThreadPoolExecutor
 from pathlib import Path
 
-from lab import READING_HEADER, expect_equal, make_export, run
+from lab import READING_HEADER, WAITING, expect_equal, make_export, run
 
 
 def contents(folder):
@@ -54,6 +54,11 @@ expect_equal(
 )
 expect_equal(sorted(os.listdir("blocked")), ["hard.txt", "soft.txt"])
 
+# So is each one if there's no folder to lock, and none can be made.
+Path("file").touch()
+errors = "".join(f"guardband: {name}: its draft couldn't be saved: Not a directory\n" for name in ["hard", "soft"])
+expect_equal(run("lab/exports", "file"), (2, "", errors))
+
 # The folders' own names can be any bytes. The last is a character that Stet uses as an escape.
 for name in [b"caf\xe9", "caf\u00e9".encode(), bytes(range(0x80, 0x100)), "\U0010fee9".encode()]:
     folder = f"named/{os.fsdecode(name)}"
@@ -67,7 +72,8 @@ for number in range(10):
 targets = ["0.02", "0.01", "0.001", "1e-30"]
 alone = [run("busy", f"alone-{target}", target) for target in targets]
 with ThreadPoolExecutor(len(targets)) as pool:
-    expect_equal(list(pool.map(lambda target: run("busy", "shared", target), targets)), alone)
+    together = list(pool.map(lambda target: run("busy", "shared", target), targets))
+expect_equal([(code, output, errors.removeprefix(WAITING)) for code, output, errors in together], alone)
 expect_equal(len(contents("shared")), 10)
 for name, text in contents("shared").items():
     assert any(text == Path(f"alone-{target}", name).read_bytes() for target in targets), name

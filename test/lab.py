@@ -8,6 +8,7 @@ QUANTITY_HEADER = "quantity,unit,lower,upper,resolution,standard_uncertainty,spr
 QUANTITIES = QUANTITY_HEADER + "R,ohm,1499.8,1500.2,0.001,0.04,0.12\n"
 READING_HEADER = "quantity,reading\n"
 READINGS = READING_HEADER + "R,1500.031\n"
+WAITING = "guardband: waiting for another run that's using the drafts folder\n"
 
 
 def counted(count):

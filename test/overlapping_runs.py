@@ -4,10 +4,8 @@ import os
 import signal
 import time
 
-from lab import expect_equal, fields_of, make_meter
+from lab import WAITING, expect_equal, fields_of, make_meter
 from stepping import Run, at_each_step, enter_new_lab
-
-WAITING = "guardband: waiting for another run that's using the drafts folder\n"
 
 
 def start_second(*arguments, **options):
