@@ -81,13 +81,18 @@ def enter_new_lab():
     os.chdir(tempfile.mkdtemp(dir=TOP))
 
 
-def at_each_step(start):
-    """Yields a run that's held at each of its steps in turn. `start` fills a new lab and starts one."""
+def at_each_step(start, skipping=()):
+    """Yields a run that's held at each of its steps in turn. `start` fills a new lab and starts one.
+
+    It leaves out the steps whose names end with one of `skipping`.
+    """
     for count in itertools.count():
         enter_new_lab()
         run = start()
         for _ in range(count):
             run.step()
+            while run.next and run.next.endswith(skipping):
+                run.step()
         if not run.next:
             run.finish()
             return
