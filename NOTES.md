@@ -14,7 +14,7 @@ None.
 8. Each line of readings.csv, other than the header and blank rows, is a reading in the draft, or else the export is refused.
 9. An export that states a count gets a verdict only if its draft has exactly that many readings.
 10. No draft has a verdict without a model, a serial and a date.
-11. A calibration's own readings never change its own acceptance limits.
+11. A calibration's own readings never change its own acceptance limits, even if it's corrected during the run.
 12. Nothing in the history is changed or removed. The owner accepts one exception: `--history past --drafts past/new` is refused, but leaves the empty folder past/new if it was missing. The command doesn't remove it, and later runs report it as a bad past export.
 13. Every acceptance limit is a whole multiple of its quantity's resolution, counted from zero.
 14. Where both tolerance limits are such multiples, rounding changes nothing in the quantity's verdicts or its part of the draft.
@@ -48,6 +48,7 @@ None.
 - With `--history`, a quantity's values are chosen in this order. Take the past exports of the same model that have a reading for the same quantity, unit and tolerance limits, comparing trimmed text exactly and limits by value. Leave out those with both the assessed export's serial and its date. Of those that share a serial and a date, keep the first by folder name. Take each one's first reading. Leave out a value that's further outside the tolerance than the tolerance is wide.
 - So a second export with the same serial and date counts for a quantity that the first didn't read, but doesn't stand in for a value that's too far out. Folder names go by character code, so `B` is before `a`, and `10` before `9`. Dates aren't put in order, so a later calibration counts too.
 - With 20 values or more, the population is normal, with their mean and sample standard deviation, and the stated spread isn't used, though a bad one still refuses the export. A learned spread under half the assessed quantity's resolution is raised to that, and the draft shows the raised one. With fewer values, the stated spread is used, centered, and is never raised.
+- The exports are listed before the history is read, so one that arrives later is left for the next run. With `--history`, one that changes in any way between then and its turn is refused, with `changed` in the reason, since a correction can't be told from a new calibration. Without it, an export is assessed as it stands at its turn.
 - A `spread` may be blank only with `--history`. If there are too few values as well, the quantity has no acceptance limits, and that isn't an error.
 - A learned mean and spread are shown with two more places than the tolerance limits, rounded to nearest with halves away from zero. A mean that rounds to zero has no sign. The probability uses them unrounded.
 - A past export that would be refused for its files is left out whole, so it doesn't hide a later one with its serial and date. It's reported once, as `history: NAME: reason`, and the run goes on and exits with 2. If the history is EXPORTS itself, it's also reported as an export. The cap on drafts doesn't apply to a past export, and its links can't lead out of the history.

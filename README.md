@@ -49,7 +49,7 @@ Each folder inside the one that you name is one instrument's export. It has thre
 **Have your stations write the count if they can.** Without it, a readings.csv that's cut short at the end of a line can't be told from a whole one, so a failing reading can be lost unnoticed, and the instrument can pass. The count doesn't cover quantities.csv: if a quantity's row is lost and it has no readings, nothing shows that.
 
 ## While the stations are working
-An export that's moved, replaced or rewritten while it's being read is refused, with `changed` in the reason, and so is a past export. Run the command again.
+An export that's moved, replaced or rewritten while it's being read is refused, with `changed` in the reason, and so is a past export. With `--history`, so is an export that changes at any time before its turn, since the history may hold its readings under an old serial or date. Run the command again.
 
 **An export that stands half rewritten throughout its reading can't be told from a whole one,** so one instrument's serial can still meet another's readings. Have your stations write each export under a hidden name, and rename it when it's whole. Changes are found by the files' contents, and by their times and their folder's. So one that's undone again during the reading can be missed, if it's within one tick of the disk's clock, or is to a link that another link leads through.
 
@@ -108,6 +108,7 @@ History:
 - With `--history`, every past export that Python lists is tried before any draft is written. One that Python returns goes into the history exactly if its numbers, count, model, serial and date pass the same checks as an export's.
 - A past calibration gives at most one value for a model, quantity, unit and tolerance: its first reading, unless that's too far out. Where several exports with that reading share a serial and a date, the first to be read is kept.
 - A quantity's past values are exactly those of the other calibrations. Readings under its own serial and date aren't among them.
+- With `--history`, an export gets a verdict only if Python gives it the same stamp as it did before any history was read. That the stamp shows a correction is only tested.
 - With 20 values or more, their mean and sample variance are exact, and a spread under half the resolution is raised to that. With fewer, or with no history, the population is centered, with the stated spread, and if that's blank there are no acceptance limits.
 - These steps are proved one by one, and joining them up is only tested. That covers reading the past exports in the order of their names, gathering them into one history, turning the mean and variance into floats, and **that the acceptance limits are chosen for the population that these rules give**.
 

@@ -14,7 +14,7 @@ import re
 import stat
 from collections import namedtuple
 
-Export = namedtuple("Export", "model serial date reading_count quantities")
+Export = namedtuple("Export", "model serial date reading_count quantities stamp")
 Quantity = namedtuple("Quantity", "line name unit lower upper resolution uncertainty spread readings")
 Reading = namedtuple("Reading", "line text")
 
@@ -54,7 +54,7 @@ def read_export(folder, allow_blank_spread=False):
     """
     stamp = stamp_export(folder)
     try:
-        return _parse_export(folder, allow_blank_spread)
+        return _parse_export(folder, allow_blank_spread, stamp)
     finally:
         # This outranks any fault that was found, which may only be the change's doing.
         if stamp_export(folder) != stamp:
@@ -168,7 +168,7 @@ def _digest(path):
         return error.errno
 
 
-def _parse_export(folder, allow_blank_spread):
+def _parse_export(folder, allow_blank_spread, stamp):
     instruments = [row for _, row in _read_rows(folder, "instrument.csv", INSTRUMENT_COLUMNS, ["reading_count"])]
     # A row with all of its cells blank has been skipped, like any other blank row.
     if not instruments:
@@ -183,7 +183,7 @@ def _parse_export(folder, allow_blank_spread):
         quantities[row["quantity"]].readings.append(Reading(line, row["reading"]))
 
     [row] = instruments
-    return Export(row["model"], row["serial"], row["date"], row.get("reading_count"), list(quantities.values()))
+    return Export(row["model"], row["serial"], row["date"], row.get("reading_count"), list(quantities.values()), stamp)
 
 
 def _read_quantities(folder, allow_blank_spread):

@@ -30,18 +30,26 @@ def list_exports(exports):
         return [os.fsencode(name) for name in benchcert.list_exports(convert_path(exports))]
 
 
+def stamp_export(exports, name):
+    with errors_as_problems():
+        return benchcert.stamp_export(export_path(exports, name))
+
+
 def read_export(exports, name, allow_blank_spread):
     with errors_as_problems():
-        folder = os.path.join(convert_path(exports), os.fsdecode(name))
-        export = benchcert.read_export(folder, allow_blank_spread=allow_blank_spread)
+        export = benchcert.read_export(export_path(exports, name), allow_blank_spread=allow_blank_spread)
 
     quantities = [convert_quantity(each) for each in export.quantities]
-    return Export(export.model, export.serial, export.date, export.reading_count, quantities)
+    return Export(export.model, export.serial, export.date, export.reading_count, quantities, export.stamp)
 
 
 def write_draft(drafts, name, text):
     with errors_as_problems():
         drafts.save(os.fsdecode(name), text)
+
+
+def export_path(exports, name):
+    return os.path.join(convert_path(exports), os.fsdecode(name))
 
 
 def convert_path(granted):

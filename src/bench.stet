@@ -5,12 +5,16 @@ import grants
 // One name in a folder. It's bytes, since a station may not write its names in UTF-8.
 pub type Name = List<u8> where not it.is_empty() and it[0] != '.' and not it.has('/')
 
+// An export's stamp is different once it has changed in any way.
+pub type Stamp = Text
+
 pub data Export {
   model: Text,
   serial: Text,
   date: Text,
   reading_count: Text?,  // as the station wrote it, or none if there's no such column
   quantities: List<ExportedQuantity>,
+  stamp: Stamp,
 }
 
 // The exact numbers cross as the text that the station wrote. `line` is for messages.
@@ -45,6 +49,9 @@ pub port Bench {
 
   list_exports(exports: grants.Readable) reads exports within forever
     -> ok(List<Name>) | failed(Problem)
+
+  stamp_export(exports: grants.Readable, name: Name) reads exports within forever
+    -> ok(Stamp) | failed(Problem)
 
   read_export(
     exports: grants.Readable,

@@ -14,7 +14,8 @@ fn read_named(name: Str) -> Bench.read_export {
 }
 
 test "an export's numbers arrive as the station wrote them" {
-  expect read_named("resistor-88") == :ok(resistor_export())
+  :ok(found) = read_named("resistor-88") else panic("it's readable")
+  expect found == Export { ..resistor_export(), stamp: found.stamp }
 }
 
 test "a missing file is a problem that names it" {
@@ -29,6 +30,8 @@ CarelessBench is Bench {
   fn lock_drafts(self, _folder: grants.Writable, _wait: Bool) -> Bench.lock_drafts { :ok(none) }
 
   fn list_exports(self, _exports: grants.Readable) -> Bench.list_exports { :ok([]) }
+
+  fn stamp_export(self, _exports: grants.Readable, _name: Name) -> Bench.stamp_export { :ok("") }
 
   fn read_export(
     self,

@@ -58,6 +58,7 @@ pub fn resistor_export(uncertainty: F64 = 0.04, spread: F64? = 0.12) -> Export {
     date: "2027-01-06",
     reading_count: none,
     quantities: [resistance],
+    stamp: "",
   }
 }
 
@@ -75,5 +76,12 @@ pub fn voltmeter(serial: Str, readings: [Str]) -> Export {
     readings: readings.map(text => ExportedReading { line: 2, text }),
   }
 
-  Export { model: "M1", serial, date: "2027-01-06", reading_count: none, quantities: [voltage] }
+  Export {
+    model: "M1",
+    serial,
+    date: "2027-01-06",
+    reading_count: none,
+    quantities: [voltage],
+    stamp: "",
+  }
 }

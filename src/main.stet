@@ -5,7 +5,7 @@ import io
 import printf
 import system
 import ./assessment { Verdict }
-import ./bench { Bench, DraftText, Drafts, Export, Name, Problem }
+import ./bench { Bench, DraftText, Drafts, Export, Name, Problem, Stamp }
 import ./calibration { Calibration }
 import ./draft
 import ./history { History }
@@ -25,6 +25,10 @@ Options is cli.Cli {
   exports as "EXPORTS", drafts as "--drafts DIR", target as "--target P", history as "--history DIR"
 }
 
+// How each export stood before the history was read. The history knows a calibration only by its
+// serial and date, so one that has changed since could be in there under its old ones.
+type Stamps = Map<Name, Stamp>
+
 const not_all_passed: u8 = 1
 const trouble: u8 = 2
 
@@ -39,8 +43,8 @@ fn main() -> u8 {
   claim before Bench.read_export(_, _, _) { Bench.lock_drafts returned :ok(some(_)) }
 
   // The exports are all those that Python listed, and the target is the command line's.
-  claim before certify_each(_, _, names, _, target) {
-    last Bench.list_exports returned :ok(listed)
+  claim before certify_each(_, _, names, _, target, _) {
+    last list_exports returned listed
       and names == listed
       and any cli.read<Options> returned options { Number.read(options.target) == some(target) }
       and check_apart(label: "EXPORTS") returned _
@@ -48,7 +52,7 @@ fn main() -> u8 {
 
   // **The history.** With --history, no draft is written until it's been read, and is known to be
   // apart from the drafts. Without that option there's none.
-  claim before certify_each(_, _, _, history, _) {
+  claim before certify_each(_, _, _, history, _, _) {
     any cli.read<Options> returned options {
       if options.history is none {
         history is none
@@ -63,6 +67,12 @@ fn main() -> u8 {
     last Bench.list_exports returned :ok(listed) and names == listed
   }
 
+  // **Stamped first.** The stamps that the exports are held to are from before any was read.
+  claim before Bench.stamp_export(_, _) { Bench.read_export never called }
+  claim before certify_each(_, _, _, history, _, stamps) {
+    history is none or any stamp_each returned taken { identical(stamps, taken) }
+  }
+
   claim certify_each.calls.size <= 1
   claim every certify_each returned exit_code {
     result == if any read_history returned (_, is_whole) { not is_whole } { 2 } else { exit_code }
@@ -72,7 +82,7 @@ fn main() -> u8 {
 
   // **No false all-clear.** It exits with 0 only if there are exports, and each of them passed.
   claim if result == 0 {
-    last Bench.list_exports returned :ok(names)
+    last list_exports returned names
       and names.size > 0
       and every name in names { certify(name: name) returned :passed }
   }
@@ -90,8 +100,17 @@ fn run(options: Options) -> u8 {
     fail Problem { message: "{options.drafts.text()}: it can't be locked: {e.message}" }
   }
 
-  var history: History? = none, is_whole = true
+  // The exports are listed before the history is read, though its problems are reported first.
+  exports = grants.readable(options.exports.path())
+  var unlisted: Problem? = none
+  names = list_exports(exports) catch e {
+    unlisted = Problem { message: "{options.exports.text()}: {e.message}" }
+    []
+  }
+
+  var history: History? = none, is_whole = true, stamps = Stamps()
   if options.history is some(folder) {
+    stamps = stamp_each(exports, names)
     (history, is_whole) = {
       check_apart("--history", folder.path(), options.drafts.path())
       past = grants.readable(folder.path())
@@ -102,12 +121,9 @@ fn run(options: Options) -> u8 {
   }
 
   check_apart("EXPORTS", options.exports.path(), options.drafts.path())
-  exports = grants.readable(options.exports.path())
-  names = list_exports(exports) catch e {
-    fail Problem { message: "{options.exports.text()}: {e.message}" }
-  }
+  if unlisted is some(problem) { fail problem }
 
-  exit_code = certify_each(exports, drafts, names, history, target)
+  exit_code = certify_each(exports, drafts, names, history, target, stamps)
   if is_whole { exit_code } else { trouble }
 }
 
@@ -116,6 +132,18 @@ fn take_turn(folder: grants.Writable) -> Drafts {
   if lock_drafts(folder, wait: false) is some(drafts) { return drafts }
   _ = report("waiting for another run that's using the drafts folder")
   lock_drafts(folder, wait: true) else fail no_answer()
+}
+
+// One that can't be stamped is left out. Its turn will find the same fault, or else it has changed.
+fn stamp_each(exports: grants.Readable, names: [Name]) -> Stamps {
+  claim every name, stamp in result { Bench.stamp_export(name: name) returned :ok(stamp) }
+
+  var stamps = Stamps()
+  for name in names {
+    if Bench.stamp_export(exports, name) is :ok(stamp) { stamps[name] = stamp }
+  }
+
+  stamps
 }
 
 // Reports each past export that has to be left out. The Bool is true if there were none.
@@ -150,12 +178,13 @@ fn certify_each(
   names: [Name],
   history: History?,
   target: Number,
+  stamps: Stamps,
 ) -> u8 {
   // **Every export.** None is skipped, whatever became of the others.
   claim every name in names { certify(name: name) called }
   claim certify.calls.size == names.size
-  claim before certify(_, _, name, past, used) {
-    names.has(name) and identical(past, history) and used == target
+  claim before certify(_, _, name, past, used, held_to) {
+    names.has(name) and identical(past, history) and used == target and identical(held_to, stamps)
   }
 
   // Other ways to print would end the run at a closed pipe, and leave old drafts in place.
@@ -163,10 +192,10 @@ fn certify_each(
 
   // **Printed verdicts.** Each verdict is printed under its export's name, and nothing else is.
   claim before io.write_stdout(line) {
-    last certify(_, _, name, _, _) returned verdict and line == verdict_line(name, verdict).bytes
+    last certify(_, _, name, _, _, _) returned verdict and line == verdict_line(name, verdict).bytes
   }
 
-  claim after certify(_, _, name, _, _) returned verdict {
+  claim after certify(_, _, name, _, _, _) returned verdict {
     io.write_stdout(verdict_line(name, verdict).bytes) called
   }
 
@@ -182,7 +211,7 @@ fn certify_each(
 
   var exit_code: u8 = 0, lost_output = false
   for name in names {
-    verdict = certify(exports, drafts, name, history, target) catch problem {
+    verdict = certify(exports, drafts, name, history, target, stamps) catch problem {
       exit_code = report("{shown(name)}: {problem.message}")
       continue
     }
@@ -230,6 +259,7 @@ fn certify(
   name: Name,
   history: History?,
   target: Number,
+  stamps: Stamps,
 ) -> Verdict {
   // **Verdict and draft.** The verdict is the instrument's, for what Python read from this export.
   // It's returned only if the draft that goes with it has been saved under the export's name.
@@ -245,6 +275,13 @@ fn certify(
     }
   }
 
+  // **Not in its own history.** With a history, the export is as it was before that was read.
+  claim if succeeds and history is not none {
+    every Bench.read_export returned answer {
+      answer is :ok(found) and stamps.get(name) == some(found.stamp)
+    }
+  }
+
   // **No stale pass.** Even if the export is refused, it tries once to replace its draft, with one
   // that gives the reason. It touches no other draft.
   claim Bench.write_draft called and Bench.write_draft.calls.size <= 1
@@ -255,7 +292,7 @@ fn certify(
       })
   }
 
-  (verdict, text) = assess(exports, name, history, target) catch problem {
+  (verdict, text) = assess(exports, name, history, target, stamps) catch problem {
     save(drafts, name, draft.not_assessed(name.utf8_lossy(), problem.message)) catch second {
       fail Problem { message: "{problem.message}, and {second.message}" }
     }
@@ -272,8 +309,13 @@ fn assess(
   name: Name,
   history: History?,
   target: Number,
+  stamps: Stamps,
 ) -> (Verdict, DraftText) {
   found = read_export(exports, name, allow_blank_spread: history is not none)
+  if history is not none and stamps.get(name) != some(found.stamp) {
+    fail Problem { message: "it changed during the run, so its own readings may be in the history" }
+  }
+
   calibration = Calibration.of(found, history, target)
   text = DraftText.of(draft.of(name.utf8_lossy(), calibration))
     else fail Problem { message: "the draft would be over {bench.max_draft_mib} MiB" }
@@ -298,6 +340,10 @@ fn read_export(exports: grants.Readable, name: Name, allow_blank_spread: Bool) -
 }
 
 fn list_exports(exports: grants.Readable) -> List<Name> {
+  claim if succeeds {
+    last Bench.list_exports returned :ok(listed) and result == listed
+  }
+
   names = list_names(exports)
   if names.is_empty() { fail Problem { message: "it has no export folders in it" } }
   names
