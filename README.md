@@ -10,7 +10,7 @@ Build it with `stet build`, which needs Python 3.11 or later and a C compiler. K
     gauge-7: fail
     resistor-88: pass
 
-It exits with 0 if every instrument passes, with 1 if any fails or is indeterminate, and with 2 if anything went wrong. Here's part of tmp/drafts/dmm-1042.txt:
+It exits with 0 if every instrument passes, with 1 if any fails or is indeterminate, and with 2 if anything went wrong. An option that's given twice is refused, even with the same value, and no draft is changed. Here's part of tmp/drafts/dmm-1042.txt:
 
     Quantity                    DC 10 V
       Unit                      V

@@ -87,7 +87,7 @@ fn main() -> u8 {
       and every name in names { certify(name: name) returned :passed }
   }
 
-  options = cli.read<Options>("guardband") catch e { return cli.report(e) }
+  options = cli.read<Options>("guardband", reject_repeats: true) catch e { return cli.report(e) }
   run(options) catch problem { report(problem.message) }
 }
 
