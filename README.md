@@ -51,6 +51,8 @@ Each folder inside the one that you name is one instrument's export. It has thre
 ## While the stations are working
 An export that's moved, replaced or rewritten while it's being read is refused, with `changed` in the reason, and so is a past export. With `--history`, so is an export that changes at any time before its turn, since the history may hold its readings under an old serial or date. Run the command again.
 
+One that's moved away before its turn is reported as `gone`, and its draft is left as it was.
+
 **An export that stands half rewritten throughout its reading can't be told from a whole one,** so one instrument's serial can still meet another's readings. Have your stations write each export under a hidden name, and rename it when it's whole. Changes are found by the files' contents, and by their times and their folder's. So one that's undone again during the reading can be missed, if it's within one tick of the disk's clock, or is to a link that another link leads through.
 
 Runs that share a drafts folder, by whatever path, take turns. One that has to wait says `waiting` once on standard error, and reads no export or history until its turn. A killed run holds nobody up. Linux serves waiting runs in the order that they came, but one that's suspended while it waits, or started within a moment of another's end, can be out of place. It still reads the exports as they are at its turn.
@@ -115,7 +117,7 @@ History:
 Drafts and the run:
 - Nothing is listed or read until Python says that it has locked the drafts folder, or that there's no such folder. That the lock keeps other runs out is only tested.
 - A draft has the instrument's model, serial, date and verdict, each quantity's acceptance limits and verdict, and a line for each reading with its verdict. How these are written out is only tested. So are its other lines, including the probability and the past mean and spread.
-- Every export that Python lists is tried, unless the whole run is refused. The verdict that's printed for it is its instrument's, and is printed only once Python says that its draft is saved. For a refused export, Python is asked to replace the old draft.
+- Every export that Python lists is tried, unless the whole run is refused. The verdict that's printed for it is its instrument's, and is printed only once Python says that its draft is saved. For a refused export, Python is asked to replace the old draft. For one that Python says is gone, it's asked to save nothing.
 - The exit code is 2 if the run is refused or finds no exports, an export has a problem, a past export is left out or a verdict can't be printed. Otherwise it's 0 if every instrument passes, and 1 if not.
 
 **Checked as it runs**
@@ -126,7 +128,7 @@ Drafts and the run:
 **Only tested**
 - The probability, centered or not and with equal guard bands or not, against high-precision values, two other ways of integrating and a simulated lab. So is that it falls as the limits narrow, which makes the chosen limits the widest that meet the target.
 - The Python module: that it finds every export, returns every row, refuses damaged or oversized files, line breaks in cells and links that lead out, and saves each draft whole or else removes the old one. Also that an exception in it spoils only one export.
-- That an export is read as it stood at one moment, or else refused, while a station moves, replaces or rewrites it.
+- That an export is read as it stood at one moment, or else refused, while a station moves, replaces or rewrites it, and that one that's gone is told from one that's damaged.
 - That the exports and the history are each read from the folder that you named, and that neither overlaps the drafts folder.
 - That nothing sound is refused, whether it's a run, an export or a past export with a blank spread.
 - The lines that are printed, the messages for problems, and that a refused export's draft gives the reason and no verdict.

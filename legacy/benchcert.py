@@ -5,6 +5,7 @@ the text that the station wrote, since a float would round them.
 """
 import contextlib
 import csv
+import errno
 import fcntl
 import hashlib
 import io
@@ -32,6 +33,10 @@ DECIMAL = re.compile(r"[+-]?([0-9]+(\.[0-9]*)?|\.[0-9]+)([eE][+-]?[0-9]+)?")
 
 class BenchError(Exception):
     """Something is wrong with a file or a folder. The message is for the lab's staff."""
+
+
+class ExportGone(BenchError):
+    """The export isn't in its folder any more, as when it's been archived."""
 
 
 def list_exports(folder):
@@ -62,9 +67,10 @@ def read_export(folder, allow_blank_spread=False):
 
 
 def stamp_export(folder):
-    """Returns a text that's different once the export has changed. It refuses a file that's too large.
+    """Returns a text that's different once the export has changed.
 
     The times show a change that's been undone, and the contents show one that the times miss.
+    It refuses an export that's gone, or has a file that's too large.
     """
     paths = [os.path.join(folder, name) for name in FILES]
     # The sizes come first, so that nothing is read only to be refused for a later file's size.
@@ -72,8 +78,12 @@ def stamp_export(folder):
         with contextlib.suppress(OSError):  # That's reported when the file is parsed.
             _check_size(name, os.path.getsize(path))
 
-    details = [_details(look, path) for path in [folder, *paths] for look in [os.lstat, os.stat]]
-    return hashlib.sha256(repr([details, *map(_digest, paths)]).encode()).hexdigest()
+    digests = [_digest(path) for path in paths]
+    # The folder comes last, so that one which leaves partway through is gone, and not just changed.
+    details = [_details(look, path) for path in [*paths, folder] for look in [os.stat, os.lstat]]
+    if details[-1] in [errno.ENOENT, errno.ENOTDIR] or os.path.isfile(folder):
+        raise ExportGone("it's gone")
+    return hashlib.sha256(repr([details, digests]).encode()).hexdigest()
 
 
 class DraftsFolder:
@@ -150,6 +160,7 @@ def _sync_folder(folder):
 
 
 def _details(look, path):
+    """Returns which file this is and when it last changed, or else the error's number."""
     try:
         found = look(path)
     except OSError as error:

@@ -37,7 +37,10 @@ def stamp_export(exports, name):
 
 def read_export(exports, name, allow_blank_spread):
     with errors_as_problems():
-        export = benchcert.read_export(export_path(exports, name), allow_blank_spread=allow_blank_spread)
+        try:
+            export = benchcert.read_export(export_path(exports, name), allow_blank_spread=allow_blank_spread)
+        except benchcert.ExportGone:
+            return None
 
     quantities = [convert_quantity(each) for each in export.quantities]
     return Export(export.model, export.serial, export.date, export.reading_count, quantities, export.stamp)

@@ -53,12 +53,13 @@ pub port Bench {
   stamp_export(exports: grants.Readable, name: Name) reads exports within forever
     -> ok(Stamp) | failed(Problem)
 
+  // It's none if the export is gone. One that has lost a file, or is a broken link, is a problem.
   read_export(
     exports: grants.Readable,
     name: Name,
     allow_blank_spread: Bool,
-  ) reads exports within forever -> ok(Export) | failed(Problem)
-    guarded claim if result is :ok(found) {
+  ) reads exports within forever -> ok(Export?) | failed(Problem)
+    guarded claim if result is :ok(some(found)) {
       every quantity in found.quantities {
         is_positive_and_finite(quantity.uncertainty) and match quantity.spread {
           some(spread) => is_positive_and_finite(spread)

@@ -155,11 +155,13 @@ fn read_history(folder: grants.Readable, names: [Name]) -> (History, Bool) {
     any History.add(_, past) returned _ { identical(past, record) }
   }
 
-  claim result.1 == not (read_export failed _ or Record.of failed _)
+  claim result.1 == not (read_export failed _ or read_export returned none or Record.of failed _)
 
   var history = History.new(), is_whole = true
   for name in names {
-    past = Record.of(read_export(folder, name, allow_blank_spread: true)) catch problem {
+    past = {
+      Record.of(read_export(folder, name, allow_blank_spread: true) else fail gone())
+    } catch problem {
       _ = report("history: {shown(name)}: {problem.message}")
       is_whole = false
       continue
@@ -264,7 +266,7 @@ fn certify(
   // **Verdict and draft.** The verdict is the instrument's, for what Python read from this export.
   // It's returned only if the draft that goes with it has been saved under the export's name.
   claim if succeeds {
-    any Bench.read_export(_, read_name, allow_blank_spread) returned :ok(found) {
+    any Bench.read_export(_, read_name, allow_blank_spread) returned :ok(some(found)) {
       read_name == name
         and allow_blank_spread == (history is not none)
         and Calibration.of(found, history, target) returns calibration
@@ -278,13 +280,15 @@ fn certify(
   // **Not in its own history.** With a history, the export is as it was before that was read.
   claim if succeeds and history is not none {
     every Bench.read_export returned answer {
-      answer is :ok(found) and stamps.get(name) == some(found.stamp)
+      answer is :ok(some(found)) and stamps.get(name) == some(found.stamp)
     }
   }
 
   // **No stale pass.** Even if the export is refused, it tries once to replace its draft, with one
-  // that gives the reason. It touches no other draft.
-  claim Bench.write_draft called and Bench.write_draft.calls.size <= 1
+  // that gives the reason. It touches no other draft, and none at all if the export is gone.
+  claim Bench.write_draft called or Bench.read_export returned :ok(none)
+  claim before Bench.write_draft(_, _, _) { not Bench.read_export returned :ok(none) }
+  claim Bench.write_draft.calls.size <= 1
   claim before Bench.write_draft(_, saved_name, text) {
     saved_name == name
       and (assess returned _ or any assess failed problem {
@@ -292,7 +296,7 @@ fn certify(
       })
   }
 
-  (verdict, text) = assess(exports, name, history, target, stamps) catch problem {
+  assessed = assess(exports, name, history, target, stamps) catch problem {
     save(drafts, name, draft.not_assessed(name.utf8_lossy(), problem.message)) catch second {
       fail Problem { message: "{problem.message}, and {second.message}" }
     }
@@ -300,18 +304,20 @@ fn certify(
     fail problem
   }
 
+  (verdict, text) = assessed else fail gone()
   save(drafts, name, text)
   verdict
 }
 
+// Returns none if the export is gone.
 fn assess(
   exports: grants.Readable,
   name: Name,
   history: History?,
   target: Number,
   stamps: Stamps,
-) -> (Verdict, DraftText) {
-  found = read_export(exports, name, allow_blank_spread: history is not none)
+) -> (Verdict, DraftText)? {
+  found = try read_export(exports, name, allow_blank_spread: history is not none)
   if history is not none and stamps.get(name) != some(found.stamp) {
     fail Problem { message: "it changed during the run, so its own readings may be in the history" }
   }
@@ -331,7 +337,7 @@ fn lock_drafts(folder: grants.Writable, wait: Bool) -> Drafts? {
   }
 }
 
-fn read_export(exports: grants.Readable, name: Name, allow_blank_spread: Bool) -> Export {
+fn read_export(exports: grants.Readable, name: Name, allow_blank_spread: Bool) -> Export? {
   match Bench.read_export(exports, name, allow_blank_spread) {
     :ok(found) => found
     :failed(problem) => fail problem
@@ -365,6 +371,10 @@ fn save(drafts: Drafts, name: Name, text: DraftText) {
   }
 
   fail Problem { message: "its draft couldn't be saved: {problem.message}" }
+}
+
+fn gone() -> Problem {
+  Problem { message: "it's gone from its folder, which changed during the run" }
 }
 
 fn no_answer() -> Problem {
