@@ -37,7 +37,8 @@ None.
 - Cells are trimmed, and blank rows and other columns are ignored. So are plain files and hidden folders among the exports.
 - An export is refused whole for any bad number, repeated or unknown quantity, row with the wrong number of cells, or cell of over 131,072 characters. It's also refused if a file doesn't end with a line break or has a zero byte in it, since a reading may have been cut short or lost, or if a link leads out of the exports.
 - An export is refused if any cell of its files has a line break (LF, CR or CRLF), even in a header, an unused column or a blank row. The reason names the file and the line where that row begins.
-- The reason for a blank model, serial or date names that column. Trimming removes only white space, so any other text, even a zero-width character, is copied as written. The date's form isn't checked.
+- The reason for a blank model, serial or date names that column. Trimming removes only white space, which includes the separators U+001C to U+001F. Any other text, even a zero-width space, is kept. The date's form isn't checked.
+- In a draft, each control character, such as a tab, and each direction mark or line or paragraph separator is shown as U+FFFD. The history compares the text as it was written.
 - A `reading_count` that's blank, has anything but the digits 0 to 9, or is in two columns refuses the export, with `reading_count` in the reason. So does one that's too high or too low, and then the reason has both numbers.
 - A file of over 16 MiB refuses its export promptly and in little memory, whatever else is wrong with it. The reason names the file and has `16 MiB`.
 - An export or a past export that changes while it's being read is refused, with `changed` in the reason, and isn't read again. It counts as a change if the folder or one of its three files is moved, replaced, rewritten or touched, even to the same contents, or if any file is added to the folder or removed from it.

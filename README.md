@@ -40,7 +40,7 @@ Each folder inside the one that you name is one instrument's export. It has thre
 | quantities.csv | `quantity`, `unit`, `lower`, `upper`, `resolution`, `standard_uncertainty`, `spread` | one for each quantity |
 | readings.csv | `quantity`, `reading` | one for each reading |
 
-`model`, `serial` and `date` are copied as written. If one is blank, the export is refused.
+`model`, `serial` and `date` are copied as written, except that a draft shows control characters and direction marks as U+FFFD (�), there and in any other text. If one is blank, the export is refused.
 
 `lower` and `upper` are the tolerance limits, and `resolution` is the smallest step between two readings. `standard_uncertainty` is for k = 1. `spread` is the standard deviation of the units' true values, which are taken to be normal and centered in the tolerance. No uncertainty is subtracted from it, so if you give the spread of past readings instead, the stated probability can be too low. All are in the quantity's unit, and all are required, except that `spread` may be blank with `--history`.
 
