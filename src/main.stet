@@ -40,6 +40,7 @@ claim never uses Bench.write_draft except [certify]
 fn main() -> u8 {
   // **Taking turns.** Nothing is listed or read until the run has the drafts folder to itself.
   claim before Bench.list_exports(_) { Bench.lock_drafts returned :ok(some(_)) }
+  claim before Bench.stamp_export(_, _) { Bench.lock_drafts returned :ok(some(_)) }
   claim before Bench.read_export(_, _, _) { Bench.lock_drafts returned :ok(some(_)) }
 
   // The exports are all those that Python listed, and the target is the command line's.
