@@ -44,7 +44,7 @@ None.
 - An export or a past export that changes while it's being read is refused, with `changed` in the reason, and isn't read again. It counts as a change if the folder or one of its three files is moved, replaced, rewritten or touched, even to the same contents, or if any file is added to the folder or removed from it.
 - The draft for the export NAME is NAME.txt, and each run replaces it whole. A refused export, or one whose draft would be over 16 MiB, gets a draft that gives the reason and no verdict. If a draft can't be saved, the old one is removed, or else the error says that it's still there. The other exports go ahead. A draft whose export is gone is left alone. A run that's killed leaves the old drafts of the exports that it hadn't reached, and may leave a hidden .tmp file.
 - An export that has been listed is gone if, before it's been read, its name comes to hold nothing or a plain file, or the whole exports folder is moved away. It's reported with `gone` in the reason and gets no verdict, no draft is written or changed for it, the others go ahead, and the exit code is 2. A folder that lacks a file, or a broken link, isn't gone, and is refused. A past export that's gone is left out and reported.
-- A run waits for its drafts folder for as long as it takes, even behind one that's suspended. Only its command line is checked first. If the folder is there but can't be locked, the run is refused, with exit code 2, and no draft is changed.
+- A run waits for its drafts folder for as long as it takes, even behind one that's suspended. Only its options are checked first. If the folder is there but can't be locked, the run is refused, with exit code 2, and no draft is changed.
 - If the verdicts can't be printed, as after `| head`, every draft is still written, and the exit code is 2.
 - The exports and the drafts folder can't be inside each other. A missing drafts folder is created, even if it's then refused. So `--drafts EXPORTS/new` leaves an empty folder, which later runs report as a bad export until someone removes it.
 - With `--history`, a quantity's values are chosen in this order. Take the past exports of the same model that have a reading for the same quantity, unit and tolerance limits, comparing trimmed text exactly and limits by value. Leave out those with both the assessed export's serial and its date. Of those that share a serial and a date, keep the first by folder name. Take each one's first reading. Leave out a value that's further outside the tolerance than the tolerance is wide.

@@ -51,7 +51,7 @@ Each folder inside the one that you name is one instrument's export. It has thre
 ## While the stations are working
 An export that's moved, replaced or rewritten while it's being read is refused, with `changed` in the reason, and so is a past export. With `--history`, so is an export that changes at any time before its turn, since the history may hold its readings under an old serial or date. Run the command again.
 
-One that's moved away before its turn is reported as `gone`, and its draft is left as it was.
+An export that's moved away before its turn is reported as `gone`, and its draft is left as it was.
 
 **An export that stands half rewritten throughout its reading can't be told from a whole one,** so one instrument's serial can still meet another's readings. Have your stations write each export under a hidden name, and rename it when it's whole. Changes are found by the files' contents, and by their times and their folder's. So one that's undone again during the reading can be missed, if it's within one tick of the disk's clock, or is to a link that another link leads through.
 
@@ -83,7 +83,7 @@ These are rough figures from one machine. The only limit on an export is the 16 
 
 | Input | Cost |
 |-|-|
-| A history of 5,000 exports, of 40 quantities each | 6 s to read |
+| A history of 5,000 exports, of 40 quantities each | 7 s to read |
 | Each quantity that's assessed | about 1.3 ms if its limits are narrowed, and up to twice that with a learned mean, or with guard bands that differ |
 | A readings.csv at the limit, with 4 million readings | about 20 s and up to 1.8 GB, whether it's assessed or in the history |
 | A quantities.csv at the limit | over 10 minutes to assess, or 25 s and over 800 MB to read as history |
@@ -130,5 +130,6 @@ Drafts and the run:
 - The Python module: that it finds every export, returns every row, refuses damaged or oversized files, line breaks in cells and links that lead out, and saves each draft whole or else removes the old one. Also that an exception in it spoils only one export.
 - That an export is read as it stood at one moment, or else refused, while a station moves, replaces or rewrites it, and that one that's gone is told from one that's damaged.
 - That the exports and the history are each read from the folder that you named, and that neither overlaps the drafts folder.
+- That an option which is given twice is refused.
 - That nothing sound is refused, whether it's a run, an export or a past export with a blank spread.
 - The lines that are printed, the messages for problems, and that a refused export's draft gives the reason and no verdict.

@@ -1,4 +1,5 @@
 # Reviews
+The bugs and gap 15 below have since been fixed, apart from the second review's bug 4, where the documents were changed instead. The owner has accepted the other gaps.
 
 ## 2027-01-07, at 8ae3d29
 One bug was found.
