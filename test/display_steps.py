@@ -36,6 +36,14 @@ expect_verdicts("loose", METER, "0.3", "9.999 to 10.001", {
     "under": ("9.9985", "fail"),
 })
 
+# A reading is compared exactly, however it's spelled.
+expect_verdicts("exact", "V,mV,-1,1,0.01,0.125,0.5", "0.002", "-0.87 to 0.87", {
+    "accepted": ("+8.7E-01 -.870", "pass"),
+    "hair-in": ("0.87000000000000000000001", "indeterminate"),
+    "hair-out": ("-1.00000000000000000000001", "fail"),
+    "on-tolerance": ("100e-2", "indeterminate"),
+})
+
 # A step needn't be a power of ten.
 expect_verdicts("quarters", "Cold,degC,-20.1,-17.95,0.25,0.1,0.6", "0.02", "-20.00 to -18.00", {
     "cold": ("-20.00", "pass"),
@@ -54,6 +62,12 @@ expect_verdicts("fives", "Load,kg,978,1022,5,2,12", "0.005", "985 to 1015", {
 FINE = "DC 10 V,V,9.9996,10.0004,0.001,0.00005,"
 expect_verdicts("steady", FINE + "0.0002", "0.04", "10.000 to 10.000", {"steady": ("10.000", "pass")})
 expect_verdicts("wide", FINE + "0.0003", "0.04", "none: unable to meet the target", {"wide": ("10.000", "indeterminate")})
+
+# With no step within tolerance, or none that meets the target, nothing passes, but a reading can fail.
+UNABLE = "none: unable to meet the target"
+expect_verdicts("no-step", "V,mV,0.3,0.7,1,0.001,0.001", "0.02", UNABLE, {"in": ("0.5", "indeterminate"), "out": ("1", "fail")})
+expect_verdicts("one-step", "V,mV,0.1,1.2,1,0.001,0.001", "0.02", "1 to 1", {"in": ("1", "pass")})
+expect_verdicts("too-risky", "V,mV,-1,1,1,1,1", "0.02", UNABLE, {"in": ("0", "indeterminate"), "out": ("2", "fail")})
 
 OFFSET = "Offset,V,-1.04,1.04,0.1,0.05,"
 for number, value in enumerate(["0.3", "0.4", "0.6", "0.8", "0.9"] * 4):

@@ -3,7 +3,7 @@
 import os
 from pathlib import Path
 
-from lab import INSTRUMENT, QUANTITIES, READING_HEADER, counted, expect_equal, fields_of, make_export, run
+from lab import INSTRUMENT, QUANTITIES, READING_HEADER, counted, expect_equal, fields_of, make_export, make_meter, run
 
 
 def state(folder):
@@ -19,6 +19,22 @@ make_export("none/.hidden")
 Path("none/notes.txt").write_text("not an export")
 expect_equal(run("new", "drafts", history="none"), (0, PASSES, ""))
 expect_equal(fields_of("drafts/a.txt")["Past calibrations"], "0, too few")
+
+# Even so, it lets a spread be blank.
+make_meter("spreads/blank", ["0"], row="V,mV,-1,1,0.01,0.125,")
+make_meter("spreads/stated", ["0"], row="V,mV,-1,1,0.01,0.125,0.5")
+no_spread = "guardband: blank: quantities.csv, line 2: spread has to be a positive, finite number\n"
+expect_equal(run("spreads", "spreads-drafts"), (2, "stated: pass\n", no_spread))
+expect_equal(run("spreads", "spreads-drafts", history="none"), (1, "blank: indeterminate\nstated: pass\n", ""))
+
+# The history's problems are reported first, then an overlap, and only then a lack of exports.
+make_export("torn/cut", readings=READING_HEADER + "R,1500.1")
+cut = "guardband: history: cut: readings.csv: it doesn't end with a line break, so it may have been cut short\n"
+expect_equal(run("none", "drafts", history="torn"), (2, "", cut + "guardband: none: it has no export folders in it\n"))
+expect_equal(
+    run("none", "none/.hidden", history="torn"),
+    (2, "", cut + "guardband: EXPORTS and --drafts can't be inside each other\n"),
+)
 
 # Each of these has a sound first reading, and the serial and date of the sound export that follows.
 DAMAGE = {
