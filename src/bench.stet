@@ -73,3 +73,43 @@ pub port Bench {
 }
 
 fn is_positive_and_finite(deviation: F64) -> Bool { deviation > 0.0 and deviation.is_finite() }
+
+// Each of these calls the operation of the same name, and fails with a Problem if it has no result.
+// Stet gives each operation's answer a type of its own, so one function can't unwrap them all.
+
+pub fn lock_drafts(folder: grants.Writable, wait: Bool) -> Drafts? {
+  match Bench.lock_drafts(folder, wait) {
+    :ok(drafts) => drafts
+    :failed(problem) => fail problem
+    else => fail no_answer()
+  }
+}
+
+pub fn list_exports(folder: grants.Readable) -> List<Name> {
+  match Bench.list_exports(folder) {
+    :ok(names) => names
+    :failed(problem) => fail problem
+    else => fail no_answer()
+  }
+}
+
+pub fn read_export(folder: grants.Readable, name: Name, allow_blank_spread: Bool) -> Export? {
+  match Bench.read_export(folder, name, allow_blank_spread) {
+    :ok(found) => found
+    :failed(problem) => fail problem
+    else => fail no_answer()
+  }
+}
+
+pub fn write_draft(drafts: Drafts, name: Name, text: DraftText) {
+  match Bench.write_draft(drafts, name, text) {
+    :ok => {}
+    :failed(problem) => fail problem
+    else => fail no_answer()
+  }
+}
+
+// For a call that timed out, was canceled or gave an answer that doesn't fit its type.
+pub fn no_answer() -> Problem {
+  Problem { message: "the Python module gave no valid answer" }
+}

@@ -5,7 +5,7 @@ import io
 import printf
 import system
 import ./assessment { Verdict }
-import ./bench { Bench, DraftText, Drafts, Export, Name, Problem, Stamp }
+import ./bench { Bench, DraftText, Drafts, Name, Problem, Stamp }
 import ./calibration { Calibration }
 import ./draft
 import ./history { History }
@@ -45,7 +45,7 @@ fn main() -> u8 {
 
   // The exports are all those that Python listed, and the target is the command line's.
   claim before certify_each(_, _, names, _, target, _) {
-    last list_exports returned listed
+    last find_exports returned listed
       and names == listed
       and any cli.read<Options> returned options { Number.read(options.target) == some(target) }
       and check_apart(label: "EXPORTS") returned _
@@ -83,7 +83,7 @@ fn main() -> u8 {
 
   // **No false all-clear.** It exits with 0 only if there are exports, and each of them passed.
   claim if result == 0 {
-    last list_exports returned names
+    last find_exports returned names
       and names.size > 0
       and every name in names { certify(name: name) returned :passed }
   }
@@ -104,7 +104,7 @@ fn run(options: Options) -> u8 {
   // The exports are listed before the history is read, though its problems are reported first.
   exports = grants.readable(options.exports.path())
   var unlisted: Problem? = none
-  names = list_exports(exports) catch e {
+  names = find_exports(exports) catch e {
     unlisted = Problem { message: "{options.exports.text()}: {e.message}" }
     []
   }
@@ -115,7 +115,7 @@ fn run(options: Options) -> u8 {
     (history, is_whole) = {
       check_apart("--history", folder.path(), options.drafts.path())
       past = grants.readable(folder.path())
-      read_history(past, list_names(past))
+      read_history(past, bench.list_exports(past))
     } catch e {
       fail Problem { message: "history: {folder.text()}: {e.message}" }
     }
@@ -130,9 +130,9 @@ fn run(options: Options) -> u8 {
 
 // Returns once no other run is using the drafts folder.
 fn take_turn(folder: grants.Writable) -> Drafts {
-  if lock_drafts(folder, wait: false) is some(drafts) { return drafts }
+  if bench.lock_drafts(folder, wait: false) is some(drafts) { return drafts }
   _ = report("waiting for another run that's using the drafts folder")
-  lock_drafts(folder, wait: true) else fail no_answer()
+  bench.lock_drafts(folder, wait: true) else fail bench.no_answer()
 }
 
 // One that can't be stamped is left out. Its turn will find the same fault, or else it has changed.
@@ -156,12 +156,13 @@ fn read_history(folder: grants.Readable, names: [Name]) -> (History, Bool) {
     any History.add(_, past) returned _ { identical(past, record) }
   }
 
-  claim result.1 == not (read_export failed _ or read_export returned none or Record.of failed _)
+  claim result.1
+    == not (bench.read_export failed _ or bench.read_export returned none or Record.of failed _)
 
   var history = History.new(), is_whole = true
   for name in names {
     past = {
-      Record.of(read_export(folder, name, allow_blank_spread: true) else fail gone())
+      Record.of(bench.read_export(folder, name, allow_blank_spread: true) else fail gone())
     } catch problem {
       _ = report("history: {shown(name)}: {problem.message}")
       is_whole = false
@@ -318,7 +319,7 @@ fn assess(
   target: Number,
   stamps: Stamps,
 ) -> (Verdict, DraftText)? {
-  found = try read_export(exports, name, allow_blank_spread: history is not none)
+  found = try bench.read_export(exports, name, allow_blank_spread: history is not none)
   if history is not none and stamps.get(name) != some(found.stamp) {
     fail Problem { message: "it changed during the run, so its own readings may be in the history" }
   }
@@ -330,56 +331,25 @@ fn assess(
   (calibration.verdict(), text)
 }
 
-fn lock_drafts(folder: grants.Writable, wait: Bool) -> Drafts? {
-  match Bench.lock_drafts(folder, wait) {
-    :ok(drafts) => drafts
-    :failed(problem) => fail problem
-    :timed_out | :canceled | :malformed => fail no_answer()
-  }
-}
-
-fn read_export(exports: grants.Readable, name: Name, allow_blank_spread: Bool) -> Export? {
-  match Bench.read_export(exports, name, allow_blank_spread) {
-    :ok(found) => found
-    :failed(problem) => fail problem
-    :timed_out | :canceled | :malformed => fail no_answer()
-  }
-}
-
-fn list_exports(exports: grants.Readable) -> List<Name> {
+// A history may hold no exports, but a run needs some.
+fn find_exports(exports: grants.Readable) -> List<Name> {
   claim if succeeds {
     last Bench.list_exports returned :ok(listed) and result == listed
   }
 
-  names = list_names(exports)
+  names = bench.list_exports(exports)
   if names.is_empty() { fail Problem { message: "it has no export folders in it" } }
   names
 }
 
-fn list_names(folder: grants.Readable) -> List<Name> {
-  match Bench.list_exports(folder) {
-    :ok(names) => names
-    :failed(problem) => fail problem
-    :timed_out | :canceled | :malformed => fail no_answer()
-  }
-}
-
 fn save(drafts: Drafts, name: Name, text: DraftText) {
-  problem = match Bench.write_draft(drafts, name, text) {
-    :ok => return
-    :failed(problem) => problem
-    :timed_out | :canceled | :malformed => no_answer()
+  bench.write_draft(drafts, name, text) catch e {
+    fail Problem { message: "its draft couldn't be saved: {e.message}" }
   }
-
-  fail Problem { message: "its draft couldn't be saved: {problem.message}" }
 }
 
 fn gone() -> Problem {
   Problem { message: "it's gone from its folder, which changed during the run" }
-}
-
-fn no_answer() -> Problem {
-  Problem { message: "the Python module gave no valid answer" }
 }
 
 fn report(message: Str) -> u8 {
