@@ -2,13 +2,12 @@
 import cli
 import grants
 import io
-import printf
-import system
 import ./assessment { Verdict }
 import ./bench { Bench, DraftText, Drafts, Name, Problem, Stamp }
 import ./calibration { Calibration }
 import ./draft
 import ./history { History }
+import ./messages { report, shown }
 import ./number { Number }
 import ./record { Record }
 
@@ -89,7 +88,10 @@ fn main() -> u8 {
   }
 
   options = cli.read<Options>("guardband", reject_repeats: true) catch e { return cli.report(e) }
-  run(options) catch problem { report(problem.message) }
+  run(options) catch problem {
+    report(problem.message)
+    trouble
+  }
 }
 
 fn run(options: Options) -> u8 {
@@ -131,7 +133,7 @@ fn run(options: Options) -> u8 {
 // Returns once no other run is using the drafts folder.
 fn take_turn(folder: grants.Writable) -> Drafts {
   if bench.lock_drafts(folder, wait: false) is some(drafts) { return drafts }
-  _ = report("waiting for another run that's using the drafts folder")
+  report("waiting for another run that's using the drafts folder")
   bench.lock_drafts(folder, wait: true) else fail bench.no_answer()
 }
 
@@ -164,7 +166,7 @@ fn read_history(folder: grants.Readable, names: [Name]) -> (History, Bool) {
     past = {
       Record.of(bench.read_export(folder, name, allow_blank_spread: true) else fail gone())
     } catch problem {
-      _ = report("history: {shown(name)}: {problem.message}")
+      report("history: {shown(name)}: {problem.message}")
       is_whole = false
       continue
     }
@@ -216,7 +218,8 @@ fn certify_each(
   var exit_code: u8 = 0, lost_output = false
   for name in names {
     verdict = certify(exports, drafts, name, history, target, stamps) catch problem {
-      exit_code = report("{shown(name)}: {problem.message}")
+      report("{shown(name)}: {problem.message}")
+      exit_code = trouble
       continue
     }
 
@@ -224,12 +227,15 @@ fn certify_each(
     if verdict != :passed { exit_code = max(exit_code, not_all_passed) }
   }
 
-  if lost_output { report("some verdicts couldn't be printed") } else { exit_code }
+  if lost_output {
+    report("some verdicts couldn't be printed")
+    return trouble
+  }
+
+  exit_code
 }
 
 fn verdict_line(name: Name, verdict: Verdict) -> Text { "{shown(name)}: {verdict.word}\n" }
-
-fn shown(name: Name) -> Text { printf.replace_control_chars(name.utf8_lossy()) }
 
 fn read_target(text: Str) -> Number? {
   // The target is the number that was typed, and is above 0 and below 1.
@@ -350,8 +356,4 @@ fn save(drafts: Drafts, name: Name, text: DraftText) {
 
 fn gone() -> Problem {
   Problem { message: "it's gone from its folder, which changed during the run" }
-}
-
-fn report(message: Str) -> u8 {
-  io.report(trouble, "guardband: {system.unquoted_line(message)}")
 }
