@@ -113,3 +113,7 @@ pub fn write_draft(drafts: Drafts, name: Name, text: DraftText) {
 pub fn no_answer() -> Problem {
   Problem { message: "the Python module gave no valid answer" }
 }
+
+pub fn gone() -> Problem {
+  Problem { message: "it's gone from its folder, which changed during the run" }
+}

@@ -30,7 +30,7 @@ pub spec fn is_in_tolerance(exported: ExportedQuantity) -> Bool {
   }
 }
 
-pub fn Calibration.of(found: Export, history: History?, target: Number) -> Calibration {
+pub fn Calibration.of(found: Export, history: read History?, target: Number) -> Calibration {
   // **Nothing lost.** It has the export's quantities and readings, in order, and no others.
   claim if succeeds { result.is_of(found, target) }
 
@@ -90,7 +90,11 @@ pub fn Calibration.of(found: Export, history: History?, target: Number) -> Calib
   Calibration { model, serial, date, assessments }
 }
 
-pub fn sample_from(history: History?, identity: Identity, measurement: Measurement) -> Sample? {
+pub fn sample_from(
+  history: read History?,
+  identity: Identity,
+  measurement: Measurement,
+) -> Sample? {
   claim (result is none) == (history is none)
   claim if history is some(past) and result is some(sample) {
     past.has_others_in(sample, Kind.of(identity, measurement), identity)

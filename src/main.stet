@@ -3,13 +3,13 @@ import cli
 import grants
 import io
 import ./assessment { Verdict }
-import ./bench { Bench, DraftText, Drafts, Name, Problem, Stamp }
+import ./bench { Bench, DraftText, Drafts, Name, Problem }
 import ./calibration { Calibration }
 import ./draft
-import ./history { History }
+import ./folders { check_apart }
 import ./messages { report, shown }
 import ./number { Number }
-import ./record { Record }
+import ./past { Past, read_history }
 
 // Writes a certificate draft for each export folder in EXPORTS. It exits with 0 if every instrument
 // passes, with 1 if any fails or is indeterminate, and with 2 if anything went wrong.
@@ -23,10 +23,6 @@ data Options {
 Options is cli.Cli {
   exports as "EXPORTS", drafts as "--drafts DIR", target as "--target P", history as "--history DIR"
 }
-
-// How each export stood before the history was read. The history knows a calibration only by its
-// serial and date, so one that has changed since could be in there under its old ones.
-type Stamps = Map<Name, Stamp>
 
 const not_all_passed: u8 = 1
 const trouble: u8 = 2
@@ -43,7 +39,7 @@ fn main() -> u8 {
   claim before Bench.read_export(_, _, _) { Bench.lock_drafts returned :ok(some(_)) }
 
   // The exports are all those that Python listed, and the target is the command line's.
-  claim before certify_each(_, _, names, _, target, _) {
+  claim before certify_each(_, _, names, _, target) {
     last find_exports returned listed
       and names == listed
       and any cli.read<Options> returned options { Number.read(options.target) == some(target) }
@@ -52,30 +48,33 @@ fn main() -> u8 {
 
   // **The history.** With --history, no draft is written until it's been read, and is known to be
   // apart from the drafts. Without that option there's none.
-  claim before certify_each(_, _, _, history, _, _) {
+  claim before certify_each(_, _, _, given, _) {
     any cli.read<Options> returned options {
       if options.history is none {
-        history is none
+        given is none
       } else {
         check_apart(label: "--history") returned _
-          and any read_history returned (past, _) { identical(history, some(past)) }
+          and given is some(used)
+          and any past.gather returned (history, _) { identical(used.history, history) }
       }
     }
   }
 
-  claim before read_history(_, names) {
+  claim before past.gather(_, names) {
     last Bench.list_exports returned :ok(listed) and names == listed
   }
 
   // **Stamped first.** The stamps that the exports are held to are from before any was read.
   claim before Bench.stamp_export(_, _) { Bench.read_export never called }
-  claim before certify_each(_, _, _, history, _, stamps) {
-    history is none or any stamp_each returned taken { identical(stamps, taken) }
+  claim before certify_each(_, _, _, given, _) {
+    if given is some(used) {
+      any past.stamp_each returned taken { identical(used.stamps, taken) }
+    }
   }
 
   claim certify_each.calls.size <= 1
   claim every certify_each returned exit_code {
-    result == if any read_history returned (_, is_whole) { not is_whole } { 2 } else { exit_code }
+    result == if any past.gather returned (_, is_whole) { not is_whole } { 2 } else { exit_code }
   }
 
   claim certify_each called or result == 2
@@ -103,31 +102,37 @@ fn run(options: Options) -> u8 {
     fail Problem { message: "{options.drafts.text()}: it can't be locked: {e.message}" }
   }
 
-  // The exports are listed before the history is read, though its problems are reported first.
   exports = grants.readable(options.exports.path())
-  var unlisted: Problem? = none
   names = find_exports(exports) catch e {
-    unlisted = Problem { message: "{options.exports.text()}: {e.message}" }
-    []
+    check_other_folders(options)
+    fail Problem { message: "{options.exports.text()}: {e.message}" }
   }
 
-  var history: History? = none, is_whole = true, stamps = Stamps()
+  past = read_past(options, exports, names)
+  check_apart("EXPORTS", options.exports.path(), options.drafts.path())
+  exit_code = certify_each(exports, drafts, names, past, target)
+  if past is some(Past { is_whole: false, .. }) { trouble } else { exit_code }
+}
+
+// Returns none without --history.
+fn read_past(options: Options, exports: grants.Readable, names: [Name]) -> Past? {
+  folder = try options.history
+  Past.read(folder.path(), options.drafts.path(), exports, names) catch e {
+    fail in_history(folder, e)
+  }
+}
+
+// A run that finds no exports still reports its history's problems first, and then any overlap.
+fn check_other_folders(options: Options) {
   if options.history is some(folder) {
-    stamps = stamp_each(exports, names)
-    (history, is_whole) = {
-      check_apart("--history", folder.path(), options.drafts.path())
-      past = grants.readable(folder.path())
-      read_history(past, bench.list_exports(past))
-    } catch e {
-      fail Problem { message: "history: {folder.text()}: {e.message}" }
-    }
+    _ = read_history(folder.path(), options.drafts.path()) catch e { fail in_history(folder, e) }
   }
 
   check_apart("EXPORTS", options.exports.path(), options.drafts.path())
-  if unlisted is some(problem) { fail problem }
+}
 
-  exit_code = certify_each(exports, drafts, names, history, target, stamps)
-  if is_whole { exit_code } else { trouble }
+fn in_history(folder: cli.File, problem: Problem) -> Problem {
+  Problem { message: "history: {folder.text()}: {problem.message}" }
 }
 
 // Returns once no other run is using the drafts folder.
@@ -137,60 +142,19 @@ fn take_turn(folder: grants.Writable) -> Drafts {
   bench.lock_drafts(folder, wait: true) else fail bench.no_answer()
 }
 
-// One that can't be stamped is left out. Its turn will find the same fault, or else it has changed.
-fn stamp_each(exports: grants.Readable, names: [Name]) -> Stamps {
-  claim every name, stamp in result { Bench.stamp_export(name: name) returned :ok(stamp) }
-
-  var stamps = Stamps()
-  for name in names {
-    if Bench.stamp_export(exports, name) is :ok(stamp) { stamps[name] = stamp }
-  }
-
-  stamps
-}
-
-// Reports each past export that has to be left out. The Bool is true if there were none.
-fn read_history(folder: grants.Readable, names: [Name]) -> (History, Bool) {
-  // **Whole or left out.** Each is tried, and is added exactly if it passes an export's checks.
-  claim every name in names { Bench.read_export(name: name) called }
-  claim before History.add(_, past) { last Record.of returned record and identical(past, record) }
-  claim after Record.of returned record {
-    any History.add(_, past) returned _ { identical(past, record) }
-  }
-
-  claim result.1
-    == not (bench.read_export failed _ or bench.read_export returned none or Record.of failed _)
-
-  var history = History.new(), is_whole = true
-  for name in names {
-    past = {
-      Record.of(bench.read_export(folder, name, allow_blank_spread: true) else fail gone())
-    } catch problem {
-      report("history: {shown(name)}: {problem.message}")
-      is_whole = false
-      continue
-    }
-
-    history.add(past)
-  }
-
-  (history, is_whole)
-}
-
 // Prints each export's verdict, or else reports its problem, and returns the exit code.
 fn certify_each(
   exports: grants.Readable,
   drafts: Drafts,
   names: [Name],
-  history: History?,
+  past: Past?,
   target: Number,
-  stamps: Stamps,
 ) -> u8 {
   // **Every export.** None is skipped, whatever became of the others.
   claim every name in names { certify(name: name) called }
   claim certify.calls.size == names.size
-  claim before certify(_, _, name, past, used, held_to) {
-    names.has(name) and identical(past, history) and used == target and identical(held_to, stamps)
+  claim before certify(_, _, name, used_past, used_target) {
+    names.has(name) and identical(used_past, past) and used_target == target
   }
 
   // Other ways to print would end the run at a closed pipe, and leave old drafts in place.
@@ -198,10 +162,10 @@ fn certify_each(
 
   // **Printed verdicts.** Each verdict is printed under its export's name, and nothing else is.
   claim before io.write_stdout(line) {
-    last certify(_, _, name, _, _, _) returned verdict and line == verdict_line(name, verdict).bytes
+    last certify(_, _, name, _, _) returned verdict and line == verdict_line(name, verdict).bytes
   }
 
-  claim after certify(_, _, name, _, _, _) returned verdict {
+  claim after certify(_, _, name, _, _) returned verdict {
     io.write_stdout(verdict_line(name, verdict).bytes) called
   }
 
@@ -217,7 +181,7 @@ fn certify_each(
 
   var exit_code: u8 = 0, lost_output = false
   for name in names {
-    verdict = certify(exports, drafts, name, history, target, stamps) catch problem {
+    verdict = certify(exports, drafts, name, past, target) catch problem {
       report("{shown(name)}: {problem.message}")
       exit_code = trouble
       continue
@@ -250,34 +214,21 @@ fn read_target(text: Str) -> Number? {
   if target.is_positive() and not Number.one().is_at_most(target) { target } else { none }
 }
 
-// Python may change anything below the drafts folder, so the stations' records can't be there. And
-// a drafts folder among the exports would be taken for one of them. `label` names the argument.
-fn check_apart(label: Str, exports: Path, drafts: Path) {
-  overlap = (io.is_within(exports, drafts) or io.is_within(drafts, exports)) catch e {
-    fail Problem { message: "{e}" }
-  }
-
-  if overlap {
-    fail Problem { message: "{label} and --drafts can't be inside each other" }
-  }
-}
-
 // Writes one export's draft, and returns the instrument's verdict.
 fn certify(
   exports: grants.Readable,
   drafts: Drafts,
   name: Name,
-  history: History?,
+  past: Past?,
   target: Number,
-  stamps: Stamps,
 ) -> Verdict {
   // **Verdict and draft.** The verdict is the instrument's, for what Python read from this export.
   // It's returned only if the draft that goes with it has been saved under the export's name.
   claim if succeeds {
     any Bench.read_export(_, read_name, allow_blank_spread) returned :ok(some(found)) {
       read_name == name
-        and allow_blank_spread == (history is not none)
-        and Calibration.of(found, history, target) returns calibration
+        and allow_blank_spread == (past is not none)
+        and Calibration.of(found, past?.history, target) returns calibration
         and result == assessment.instrument_verdict(calibration.assessments)
         and any Bench.write_draft(_, saved_name, text) returned :ok {
           saved_name == name and text == draft.of(name.utf8_lossy(), calibration)
@@ -286,9 +237,9 @@ fn certify(
   }
 
   // **Not in its own history.** With a history, the export is as it was before that was read.
-  claim if succeeds and history is not none {
+  claim if succeeds and past is some(earlier) {
     every Bench.read_export returned answer {
-      answer is :ok(some(found)) and stamps.get(name) == some(found.stamp)
+      answer is :ok(some(found)) and earlier.stamps.get(name) == some(found.stamp)
     }
   }
 
@@ -304,7 +255,7 @@ fn certify(
       })
   }
 
-  assessed = assess(exports, name, history, target, stamps) catch problem {
+  assessed = assess(exports, name, past, target) catch problem {
     save(drafts, name, draft.not_assessed(name.utf8_lossy(), problem.message)) catch second {
       fail Problem { message: "{problem.message}, and {second.message}" }
     }
@@ -312,7 +263,7 @@ fn certify(
     fail problem
   }
 
-  (verdict, text) = assessed else fail gone()
+  (verdict, text) = assessed else fail bench.gone()
   save(drafts, name, text)
   verdict
 }
@@ -321,16 +272,15 @@ fn certify(
 fn assess(
   exports: grants.Readable,
   name: Name,
-  history: History?,
+  past: Past?,
   target: Number,
-  stamps: Stamps,
 ) -> (Verdict, DraftText)? {
-  found = try bench.read_export(exports, name, allow_blank_spread: history is not none)
-  if history is not none and stamps.get(name) != some(found.stamp) {
+  found = try bench.read_export(exports, name, allow_blank_spread: past is not none)
+  if past is some(earlier) and not earlier.is_unchanged(name, found.stamp) {
     fail Problem { message: "it changed during the run, so its own readings may be in the history" }
   }
 
-  calibration = Calibration.of(found, history, target)
+  calibration = Calibration.of(found, past?.history, target)
   text = DraftText.of(draft.of(name.utf8_lossy(), calibration))
     else fail Problem { message: "the draft would be over {bench.max_draft_mib} MiB" }
 
@@ -352,8 +302,4 @@ fn save(drafts: Drafts, name: Name, text: DraftText) {
   bench.write_draft(drafts, name, text) catch e {
     fail Problem { message: "its draft couldn't be saved: {e.message}" }
   }
-}
-
-fn gone() -> Problem {
-  Problem { message: "it's gone from its folder, which changed during the run" }
 }

@@ -4,7 +4,7 @@ import ./helpers { exact, resistor_export }
 
 fn certify_resistor() -> Verdict {
   (exports, drafts) = (grants.readable("testdata/exports"), take_turn(grants.writable("drafts")))
-  certify(exports, drafts, copy "resistor-88".bytes, none, exact("0.02"), Map())
+  certify(exports, drafts, copy "resistor-88".bytes, none, exact("0.02"))
 }
 
 test "a verdict is returned once its draft is saved" {
