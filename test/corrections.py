@@ -26,7 +26,7 @@ expect_equal(fields_of("drafts/z.txt")["Past calibrations"], "19, too few")
 
 
 def make_own(folder, serial="TYPO", date="2027-01-06"):
-    make_meter(folder, ["0.99"], serial, date=date, row=ROW)
+    make_meter(folder, ["0.99"], row=ROW, serial=serial, date=date)
 
 
 def start_with(history):

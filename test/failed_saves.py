@@ -4,14 +4,12 @@ import contextlib
 import errno
 import itertools
 import os
-import sys
 from pathlib import Path
 from unittest import mock
 
-from lab import expect_equal
+from lab import expect_equal, import_benchcert
 
-sys.path.append(str(Path(__file__).resolve().parents[1] / "legacy"))
-import benchcert
+benchcert = import_benchcert()
 
 STEPS = ["builtins.open", "os.fsync", "os.replace", "os.open", "os.remove"]
 

@@ -1,15 +1,12 @@
 #!/usr/bin/env python3
 """A file of over 16 MiB refuses its export before it can use up the time or the memory of the run."""
 import os
-import sys
 import tracemalloc
-from pathlib import Path
 from unittest import mock
 
-from lab import INSTRUMENT, QUANTITIES, READING_HEADER, READINGS, expect_equal, expect_refusals, make_export
+from lab import INSTRUMENT, QUANTITIES, READING_HEADER, READINGS, expect_equal, expect_refusals, import_benchcert, make_export
 
-sys.path.append(str(Path(__file__).resolve().parents[1] / "legacy"))
-import benchcert
+benchcert = import_benchcert()
 
 CAP, HUGE = 16_777_216, 8 << 30
 FILES = {"instrument": INSTRUMENT, "quantities": QUANTITIES, "readings": READINGS}

@@ -4,12 +4,7 @@ import os
 from concurrent.futures import ThreadPoolExecutor
 from pathlib import Path
 
-from lab import READING_HEADER, WAITING, expect_equal, make_export, run
-
-
-def contents(folder):
-    return {path.relative_to(folder): path.read_bytes() for path in Path(folder).rglob("*") if path.is_file()}
-
+from lab import READING_HEADER, WAITING, expect_equal, make_export, run, snapshot
 
 # Links that were planted under the drafts' names are replaced, and not written through.
 make_export("lab/exports/hard")
@@ -18,16 +13,16 @@ Path("lab/signed.txt").write_text("a signed certificate")
 os.mkdir("drafts")
 os.link("lab/signed.txt", "drafts/hard.txt")
 os.symlink("../lab/signed.txt", "drafts/soft.txt")
-before = contents("lab")
+before = snapshot("lab")
 expect_equal(run("lab/exports", "drafts"), (0, "hard: pass\nsoft: pass\n", ""))
-expect_equal(contents("lab"), before)
+expect_equal(snapshot("lab"), before)
 expect_equal(sorted(os.listdir(".")), ["drafts", "lab"])
 
 # The two folders can't overlap, however they're spelled.
 os.symlink("lab", "alias")
 for drafts in ["lab", "alias", "lab/exports", "alias/exports/soft"]:
     expect_equal(run("lab/exports", drafts), (2, "", "guardband: EXPORTS and --drafts can't be inside each other\n"))
-expect_equal(contents("lab"), before)
+expect_equal(snapshot("lab"), before)
 
 # A link is followed only within the exports, though the sandbox lets Python read the drafts too.
 make_export("drafts/kept")
@@ -74,6 +69,6 @@ alone = [run("busy", f"alone-{target}", target) for target in targets]
 with ThreadPoolExecutor(len(targets)) as pool:
     together = list(pool.map(lambda target: run("busy", "shared", target), targets))
 expect_equal([(code, output, errors.removeprefix(WAITING)) for code, output, errors in together], alone)
-expect_equal(len(contents("shared")), 10)
-for name, text in contents("shared").items():
-    assert any(text == Path(f"alone-{target}", name).read_bytes() for target in targets), name
+expect_equal(len(snapshot("shared")), 10)
+for name, draft in snapshot("shared").items():
+    assert any(draft.contents == Path(f"alone-{target}", name).read_bytes() for target in targets), name

@@ -1,27 +1,13 @@
 #!/usr/bin/env python3
 """Limits follow the population that --history shows."""
-import os
 from decimal import Decimal
 
-from lab import QUANTITY_HEADER, READING_HEADER, expect_equal, fields_of, make_export, make_meter, run
+from lab import expect_equal, expect_verdicts, fields_of, make_meter, make_multimeter, run
 
 # These average about 0.5, with a spread of about 0.25.
 DRIFTED = "0.02 0.15 0.22 0.27 0.31 0.35 0.39 0.42 0.46 0.48 0.52 0.54 0.58 0.61 0.65 0.69 0.73 0.78 0.85 1.02".split()
 BLANK = "V,mV,-1,1,0.01,0.125,"
-
-
-def expect_verdicts(case, target, verdicts):
-    """Runs the exports in CASE/new, with those in CASE/past as their history."""
-    output = "".join(f"{name}: {verdict}\n" for name, verdict in verdicts.items())
-    expect_equal(run(f"{case}/new", f"{case}/drafts", target, f"{case}/past"), (1, output, ""))
-    expect_equal(sorted(os.listdir(f"{case}/drafts")), sorted(f"{name}.txt" for name in verdicts))
-
-
-def make_past(folder, serial, rows, readings):
-    """Makes an export from 2026, which may have several quantities."""
-    quantities = QUANTITY_HEADER + "".join(f"{row}\n" for row in rows)
-    lines = READING_HEADER + "".join(f"{row.split(',')[0]},{reading}\n" for row, reading in zip(rows, readings, strict=True))
-    make_export(folder, f"model,serial,date\nM1,{serial},2026-01-06\n", quantities, lines)
+LAST_YEAR = "2026-01-06"
 
 
 def population_in(draft):
@@ -35,7 +21,7 @@ for name, reading in {"high": "0.84", "higher": "0.85", "low": "-0.84", "lower":
     make_meter(f"drifted/new/{name}", [reading])
 make_meter("drifted/new/other-model", ["1.00"], model="M2")
 EDGES = {"high": "pass", "higher": "indeterminate", "low": "pass", "lower": "indeterminate"}
-expect_verdicts("drifted", "0.001", {**EDGES, "other-model": "pass", "out": "fail"})
+expect_verdicts("drifted", "0.001", {**EDGES, "other-model": "pass", "out": "fail"}, "drifted/past")
 expect_equal(population_in("drifted/drafts/high.txt"), ["20", "0.5020", "0.2478"])
 expect_equal(population_in("drifted/drafts/other-model.txt"), ["0, too few", "taken as centered", "0.25"])
 expect_equal(
@@ -77,11 +63,12 @@ TWENTIETH = {
 }
 rows = {name: BLANK.replace("V", name, 1) for name in TWENTIETH}
 for serial, hundredths in enumerate(range(-18, 20, 2), 1):
-    make_past(f"which/past/p{serial:02}", serial, rows.values(), [f"{hundredths}e-2"] * len(rows))
+    readings = dict.fromkeys(rows.values(), [f"{hundredths}e-2"])
+    make_multimeter(f"which/past/p{serial:02}", readings, serial, date=LAST_YEAR)
 for name, (_, changes) in TWENTIETH.items():
-    make_meter(f"which/past/q-{name}", **{"readings": ["0.1"], "date": "2026-01-06", "row": rows[name], **changes})
+    make_meter(f"which/past/q-{name}", **{"readings": ["0.1"], "date": LAST_YEAR, "row": rows[name], **changes})
     make_meter(f"which/new/{name}", ["0.00"], row=rows[name])
-expect_verdicts("which", "0.02", {name: verdict for name, (verdict, _) in TWENTIETH.items()})
+expect_verdicts("which", "0.02", {name: verdict for name, (verdict, _) in TWENTIETH.items()}, "which/past")
 
 # Only first readings count, and only from the first folder of a serial and a date.
 for number, value in enumerate(DRIFTED):
@@ -89,18 +76,19 @@ for number, value in enumerate(DRIFTED):
 make_meter("first/past/p00-again", ["2.50"], serial="p00", row=BLANK)
 for name, reading in zip(EDGES, ["0.75", "0.76", "-0.75", "-0.76"]):
     make_meter(f"first/new/{name}", [reading], row=BLANK)
-expect_verdicts("first", "0.0002", EDGES)
+expect_verdicts("first", "0.0002", EDGES, "first/past")
 expect_equal(population_in("first/drafts/high.txt"), ["20", "-0.5020", "0.2478"])
 
 # The frequencies differ only in their last of 20 digits, and the currents don't differ at all.
 FREQUENCY, CURRENT = "f,Hz,9999999.9999999999,10000000.0000000001,1e-12,1.25e-11,", "I,A,0.997,1.003,0.001,0.0005,"
 for serial, value in enumerate(DRIFTED):
-    make_past(f"fine/past/p{serial:02}", serial, [FREQUENCY, CURRENT], [10**7 + Decimal(f"{value}e-10"), "1.003"])
+    readings = {FREQUENCY: [10**7 + Decimal(f"{value}e-10")], CURRENT: ["1.003"]}
+    make_multimeter(f"fine/past/p{serial:02}", readings, serial, date=LAST_YEAR)
 for name, offset in zip(EDGES, ["0.84", "0.85", "-0.84", "-0.85"]):
     make_meter(f"fine/new/f-{name}", [10**7 + Decimal(f"{offset}e-10")], row=FREQUENCY)
 make_meter("fine/new/i-high", ["1.001"], row=CURRENT)
 make_meter("fine/new/i-higher", ["1.002"], row=CURRENT)
 frequencies = {f"f-{name}": verdict for name, verdict in EDGES.items()}
-expect_verdicts("fine", "0.001", {**frequencies, "i-high": "pass", "i-higher": "indeterminate"})
+expect_verdicts("fine", "0.001", {**frequencies, "i-high": "pass", "i-higher": "indeterminate"}, "fine/past")
 expect_equal(population_in("fine/drafts/f-high.txt"), ["20", "10000000.00000000005020", "0.00000000002478"])
 expect_equal(population_in("fine/drafts/i-high.txt"), ["20", "1.00300", "0.00050"])

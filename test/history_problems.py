@@ -3,12 +3,7 @@
 import os
 from pathlib import Path
 
-from lab import INSTRUMENT, QUANTITIES, READING_HEADER, counted, expect_equal, fields_of, make_export, make_meter, run
-
-
-def state(folder):
-    return {path: path.is_file() and (path.read_bytes(), path.stat().st_mtime_ns) for path in Path(folder).rglob("*")}
-
+from lab import INSTRUMENT, QUANTITIES, READING_HEADER, counted, expect_equal, fields_of, make_export, make_meter, run, snapshot
 
 make_export("new/a")
 make_export("new/b")
@@ -59,7 +54,7 @@ expect_equal(run("new", "drafts", history="past"), (2, PASSES, reports))
 expect_equal(fields_of("drafts/a.txt")["Past calibrations"], "0, too few")
 
 make_export("past/sound", instrument=EARLIER)
-before = state("past")
+before = snapshot("past")
 expect_equal(run("new", "drafts", history="past"), (2, PASSES, reports))
 expect_equal(fields_of("drafts/a.txt")["Past calibrations"], "1, too few")
 expect_equal(sorted(os.listdir("drafts")), ["a.txt", "b.txt"])
@@ -69,7 +64,7 @@ expect_equal(run("past", "past-drafts", history="past"), (2, "sound: pass\n", re
 os.symlink("past", "alias")
 os.symlink("loop", "loop")
 make_export("outer/past/a")
-old_drafts = state("drafts"), state("outer")
+old_drafts = snapshot("drafts"), snapshot("outer")
 for exports, drafts, history in [
     ("new", "drafts", "missing"),
     ("new", "drafts", "none/notes.txt"),
@@ -87,10 +82,10 @@ for exports, drafts, history in [
     # Stet's runtime adds this line, though only in the build that it makes for tests.
     errors = errors.replace(f"src/bench: it can't use {history}, which didn't exist when the program started\n", "")
     assert errors.startswith(f"guardband: history: {history}: ") and errors.count("\n") == 1, errors
-expect_equal((state("drafts"), state("outer")), old_drafts)
-expect_equal(state("past"), before)
+expect_equal((snapshot("drafts"), snapshot("outer")), old_drafts)
+expect_equal(snapshot("past"), before)
 
 # A missing drafts folder is created before it can be refused (NOTES.md), but nothing is put in it.
 overlap = "guardband: history: past: --history and --drafts can't be inside each other\n"
 expect_equal(run("new", "past/drafts", history="past"), (2, "", overlap))
-expect_equal(state("past"), {**before, Path("past/drafts"): False})
+expect_equal(snapshot("past"), {**before, "drafts": None})

@@ -1,6 +1,9 @@
 """Helpers for the scripts that make export folders and run the built program on them."""
+import importlib
 import os
 import subprocess
+import sys
+from collections import namedtuple
 from pathlib import Path
 
 INSTRUMENT = "model,serial,date\nSR-1500,88,2027-01-06\n"
@@ -8,7 +11,10 @@ QUANTITY_HEADER = "quantity,unit,lower,upper,resolution,standard_uncertainty,spr
 QUANTITIES = QUANTITY_HEADER + "R,ohm,1499.8,1500.2,0.001,0.04,0.12\n"
 READING_HEADER = "quantity,reading\n"
 READINGS = READING_HEADER + "R,1500.031\n"
+METER = "V,mV,-1,1,0.01,0.125,0.25"
 WAITING = "guardband: waiting for another run that's using the drafts folder\n"
+
+FileState = namedtuple("FileState", "contents modified")
 
 
 def counted(count):
@@ -23,14 +29,30 @@ def make_export(folder, instrument=INSTRUMENT, quantities=QUANTITIES, readings=R
         Path(folder, f"{name}.csv").write_bytes(contents if isinstance(contents, bytes) else contents.encode())
 
 
-def make_meter(folder, readings, serial=None, model="M1", date="2027-01-06", row="V,mV,-1,1,0.01,0.125,0.25"):
-    """Makes an export with one quantity. Its serial is its folder's name, unless one is given."""
+def make_multimeter(folder, readings, serial=None, model="M1", date="2027-01-06"):
+    """Makes an export. `readings` maps each row of quantities.csv to that quantity's readings.
+
+    Its serial is its folder's name, unless one is given.
+    """
     make_export(
         folder,
-        instrument=f"model,serial,date\n{model},{serial or Path(folder).name},{date}\n",
-        quantities=f"{QUANTITY_HEADER}{row}\n",
-        readings=READING_HEADER + "".join(f"{row.split(',')[0]},{reading}\n" for reading in readings),
+        instrument=f"model,serial,date\n{model},{Path(folder).name if serial is None else serial},{date}\n",
+        quantities=QUANTITY_HEADER + "".join(f"{row}\n" for row in readings),
+        readings=READING_HEADER + "".join(f"{row.split(',')[0]},{text}\n" for row in readings for text in readings[row]),
     )
+
+
+def make_meter(folder, readings, row=METER, **identity):
+    """Makes an export with one quantity."""
+    make_multimeter(folder, {row: readings}, **identity)
+
+
+def snapshot(folder, pattern="*"):
+    """Maps each path below the folder to its FileState, or to None if it isn't a file."""
+    return {
+        str(path.relative_to(folder)): FileState(path.read_bytes(), path.stat().st_mtime_ns) if path.is_file() else None
+        for path in Path(folder).rglob(pattern)
+    }
 
 
 def fields_of(draft):
@@ -44,10 +66,27 @@ def command_for(exports, drafts, target="0.02", history=None):
 
 
 def run(exports, drafts, target="0.02", history=None, **options):
+    return run_command(command_for(exports, drafts, target, history), **options)
+
+
+def run_command(command, stdout=subprocess.PIPE, **options):
     """Returns the exit code, the output and the errors. `options` are for subprocess.run."""
-    command = command_for(exports, drafts, target, history)
-    done = subprocess.run(command, capture_output=True, encoding="utf-8", timeout=300, **options)
+    done = subprocess.run(command, stdout=stdout, stderr=subprocess.PIPE, encoding="utf-8", timeout=300, **options)
     return done.returncode, done.stdout, done.stderr
+
+
+def import_benchcert():
+    """Returns the Python module, for a script that calls it without the program."""
+    sys.path.append(str(Path(__file__).resolve().parents[1] / "legacy"))
+    return importlib.import_module("benchcert")
+
+
+def expect_verdicts(case, target, verdicts, history=None):
+    """Runs CASE/new into CASE/drafts. `verdicts` maps each export's name to its verdict, in order."""
+    code = 0 if all(verdict == "pass" for verdict in verdicts.values()) else 1
+    output = "".join(f"{name}: {verdict}\n" for name, verdict in verdicts.items())
+    expect_equal(run(f"{case}/new", f"{case}/drafts", target, history), (code, output, ""))
+    expect_equal(sorted(os.listdir(f"{case}/drafts")), sorted(f"{name}.txt" for name in verdicts))
 
 
 def expect_refusals(exports, reasons, output=""):

@@ -4,7 +4,7 @@ import os
 import resource
 from pathlib import Path
 
-from lab import QUANTITY_HEADER, READING_HEADER, expect_equal, make_export, run
+from lab import READING_HEADER, expect_equal, make_export, make_multimeter, run
 
 CAP = 16 << 20
 LINE_SIZE = len(f"{'':28}pass\n")
@@ -27,9 +27,5 @@ expect_equal(
 )
 expect_equal(os.listdir("drafts"), ["b.txt"])
 
-make_export(
-    "many/a",
-    quantities=QUANTITY_HEADER + "".join(f"Q{number},V,-1,1,1e-6,0.25,0.7\n" for number in range(2000)),
-    readings=READING_HEADER + "".join(f"Q{number},0.1\n" for number in range(2000)),
-)
+make_multimeter("many/a", {f"Q{number},V,-1,1,1e-6,0.25,0.7": ["0.1"] for number in range(2000)})
 expect_equal(run("many", "drafts"), (0, "a: pass\n", ""))

@@ -1,7 +1,6 @@
 #!/usr/bin/env python3
 """Output that can't be written is reported, and doesn't keep any draft from being replaced."""
 import os
-import subprocess
 from pathlib import Path
 
 from lab import READING_HEADER, expect_equal, make_export, run
@@ -23,10 +22,9 @@ for open_output in [closed_pipe, lambda: open("/dev/full", "w")]:
 
     for name in NAMES:
         make_export(f"exports/{name}", readings=READING_HEADER + "R,1600\n")
-    command = [os.environ["PROGRAM"], "exports", "--drafts", "drafts", "--target", "0.02"]
     with open_output() as output:
-        done = subprocess.run(command, stdout=output, stderr=subprocess.PIPE, encoding="utf-8", timeout=300)
+        code, _, errors = run("exports", "drafts", stdout=output)
 
     verdicts = [Path(f"drafts/{name}.txt").read_text().splitlines()[6].split()[-1] for name in NAMES]
     expect_equal(verdicts, ["fail"] * len(NAMES))
-    expect_equal((done.returncode, done.stderr), (2, "guardband: some verdicts couldn't be printed\n"))
+    expect_equal((code, errors), (2, "guardband: some verdicts couldn't be printed\n"))

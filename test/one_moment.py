@@ -9,15 +9,13 @@ import itertools
 import os
 import random
 import shutil
-import sys
 from pathlib import Path
 from types import SimpleNamespace
 from unittest import mock
 
-from lab import expect_equal, make_meter
+from lab import expect_equal, import_benchcert, make_meter
 
-sys.path.append(str(Path(__file__).resolve().parents[1] / "legacy"))
-import benchcert
+benchcert = import_benchcert()
 
 rng = random.Random(26)
 FOLDER, FILES = "exports/a", ["instrument.csv", "quantities.csv", "readings.csv"]

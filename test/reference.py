@@ -8,7 +8,7 @@ from decimal import ROUND_HALF_UP, Decimal, getcontext
 from fractions import Fraction
 from pathlib import Path
 
-from lab import QUANTITY_HEADER, READING_HEADER, expect_equal, fields_of, make_export, make_meter, run
+from lab import expect_equal, fields_of, make_meter, run
 
 getcontext().prec = 100
 HAIR = Decimal("1e-40")
@@ -84,12 +84,7 @@ def make_case(folder, is_on_steps):
     uncertainty, spread = [(upper - lower) * rng.randint(2, 100) / 100 for _ in range(2)]
     values = [mark + hair for mark in marks for hair in (-HAIR, 0, HAIR)]
     readings = [format(value, rng.choice(["f", "+E"])) for value in values]
-    make_export(
-        folder,
-        instrument=f"model,serial,date\n{folder},own,2027-01-06\n",
-        quantities=f"{QUANTITY_HEADER}Q,V,{lower},{upper},{resolution},{uncertainty},{spread}\n",
-        readings=READING_HEADER + "".join(f"Q,{text}\n" for text in readings),
-    )
+    make_meter(folder, readings, f"Q,V,{lower},{upper},{resolution},{uncertainty},{spread}", model=folder, serial="own")
     return lower, upper, resolution, uncertainty, spread, readings
 
 
