@@ -7,9 +7,8 @@ import csv
 import io
 import random
 from decimal import Decimal
-from pathlib import Path
 
-from lab import expect_equal, make_export, run
+from lab import expect_equal, lines_of, make_export, run
 
 rng = random.Random(17025)
 BEST_FIRST = ["pass", "indeterminate", "fail"]
@@ -100,5 +99,4 @@ expect_equal({verdict for verdict, _ in instruments.values()}, set(BEST_FIRST))
 output = "".join(f"{name}: {verdict}\n" for name, (verdict, _) in instruments.items())
 expect_equal(run("exports", "drafts", TARGET), (1, output, ""))
 for name, (_, fields) in instruments.items():
-    _title, *lines, _legend, _more_legend = Path(f"drafts/{name}.txt").read_text("utf-8").splitlines()
-    expect_equal([(line[:28].strip(), line[28:]) for line in lines if line], fields)
+    expect_equal(lines_of(f"drafts/{name}.txt"), fields)

@@ -1,6 +1,7 @@
 """Helpers for the scripts that make export folders and run the built program on them."""
 import importlib
 import os
+import re
 import subprocess
 import sys
 from collections import namedtuple
@@ -13,6 +14,14 @@ READING_HEADER = "quantity,reading\n"
 READINGS = READING_HEADER + "R,1500.031\n"
 METER = "V,mV,-1,1,0.01,0.125,0.25"
 WAITING = "guardband: waiting for another run that's using the drafts folder\n"
+
+# A draft has these at its ends, and between them each line has a label, padded, and then a value.
+TITLE = "CALIBRATION CERTIFICATE (DRAFT)\n"
+LEGEND = """
+pass: inside the acceptance limits.  fail: outside the tolerance limits.
+indeterminate: within tolerance but not accepted, or not read at all.
+"""
+LABELED_LINE = re.compile(r"(.{26,}?)  (.*)")
 
 FileState = namedtuple("FileState", "contents modified")
 
@@ -55,9 +64,22 @@ def snapshot(folder, pattern="*"):
     }
 
 
+def lines_of(draft):
+    """Returns the label and the value of each line in a draft, in order."""
+    body = Path(draft).read_text("utf-8").removeprefix(TITLE).removesuffix(LEGEND)
+    matches = [LABELED_LINE.fullmatch(line) for line in body.splitlines() if line]
+    assert all(matches), f"{draft} has a line with no label"
+    return [(match[1].strip(), match[2]) for match in matches]
+
+
 def fields_of(draft):
     """Maps each label in a draft of one quantity to its value."""
-    return {line[:28].strip(): line[28:] for line in Path(draft).read_text("utf-8").splitlines()}
+    return dict(lines_of(draft))
+
+
+def readings_of(draft):
+    """Returns the text and the verdict of each reading in a draft."""
+    return [(label.removeprefix("Reading "), value) for label, value in lines_of(draft) if label.startswith("Reading ")]
 
 
 def command_for(exports, drafts, target="0.02", history=None):
@@ -95,7 +117,7 @@ def expect_refusals(exports, reasons, output=""):
     expect_equal((code, printed), (2, output))
     for (name, reason), error in zip(sorted(reasons.items()), errors.splitlines(), strict=True):
         expect_equal(error, f"guardband: {name}: {reason}")
-        expect_equal(Path(f"drafts/{name}.txt").read_text("utf-8").splitlines()[3:], [f"{'Not assessed':28}{reason}"])
+        expect_equal(lines_of(f"drafts/{name}.txt"), [("Export", name), ("Not assessed", reason)])
 
 
 def expect_equal(actual, expected):

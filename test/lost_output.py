@@ -1,9 +1,8 @@
 #!/usr/bin/env python3
 """Output that can't be written is reported, and doesn't keep any draft from being replaced."""
 import os
-from pathlib import Path
 
-from lab import READING_HEADER, expect_equal, make_export, run
+from lab import READING_HEADER, expect_equal, fields_of, make_export, run
 
 NAMES = ["a", "b", "c"]
 
@@ -25,6 +24,6 @@ for open_output in [closed_pipe, lambda: open("/dev/full", "w")]:
     with open_output() as output:
         code, _, errors = run("exports", "drafts", stdout=output)
 
-    verdicts = [Path(f"drafts/{name}.txt").read_text().splitlines()[6].split()[-1] for name in NAMES]
+    verdicts = [fields_of(f"drafts/{name}.txt")["Instrument verdict"] for name in NAMES]
     expect_equal(verdicts, ["fail"] * len(NAMES))
     expect_equal((code, errors), (2, "guardband: some verdicts couldn't be printed\n"))

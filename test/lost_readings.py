@@ -1,9 +1,8 @@
 #!/usr/bin/env python3
 """If stray quotes, zero bytes or lost lines spoil an export, it's refused or its draft has every reading."""
 import random
-from pathlib import Path
 
-from lab import INSTRUMENT, counted, expect_equal, make_export, run
+from lab import INSTRUMENT, counted, expect_equal, make_export, readings_of, run
 
 rng = random.Random(14253)
 
@@ -61,8 +60,7 @@ def check(spoiled, count, is_counted=False):
     assert assessed, "some are spoiled harmlessly, or not at all"
     for name in assessed:
         text, readings = exports[name]
-        lines = Path(f"drafts/{name}.txt").read_text().splitlines()
-        expect_equal((text, [line.split()[1] for line in lines if line.startswith("  Reading ")]), (text, readings))
+        expect_equal((text, [reading for reading, _ in readings_of(f"drafts/{name}.txt")]), (text, readings))
 
 
 check(with_stray_quotes, 2000)

@@ -8,7 +8,7 @@ from decimal import ROUND_HALF_UP, Decimal, getcontext
 from fractions import Fraction
 from pathlib import Path
 
-from lab import expect_equal, fields_of, make_meter, run
+from lab import expect_equal, fields_of, make_meter, readings_of, run
 
 getcontext().prec = 100
 HAIR = Decimal("1e-40")
@@ -33,7 +33,6 @@ def false_accept(half_tolerance, window_start, window, spread, uncertainty, off_
 
 def check_draft(path, target, lower, upper, resolution, uncertainty, spread, readings, off_center=0):
     """Returns the verdicts that the draft gave, and whether it had acceptance limits."""
-    lines = Path(path).read_text().splitlines()
     fields = fields_of(path)
     lower, upper, resolution = Fraction(lower), Fraction(upper), Fraction(resolution)
 
@@ -65,9 +64,9 @@ def check_draft(path, target, lower, upper, resolution, uncertainty, spread, rea
             return "pass"
         return "indeterminate" if lower <= reading <= upper else "fail"
 
-    expected = [["Reading", text, verdict(Fraction(text))] for text in readings]
-    expect_equal([line.split() for line in lines if line.startswith("  Reading ")], expected)
-    return {verdict for _, _, verdict in expected} | {"no steps" if not choices else "unable" if is_unable else "able"}
+    expected = [(text, verdict(Fraction(text))) for text in readings]
+    expect_equal(readings_of(path), expected)
+    return {verdict for _, verdict in expected} | {"no steps" if not choices else "unable" if is_unable else "able"}
 
 
 def make_case(folder, is_on_steps):
