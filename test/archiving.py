@@ -5,9 +5,11 @@ import shutil
 from pathlib import Path
 
 from lab import expect_equal, fields_of, make_meter
-from stepping import Run, at_each_step, enter_new_lab
+from stepping import Run, at_each_step, enter_new_lab, start_stepping
 
 GONE = "it's gone from its folder, which changed during the run"
+
+start_stepping()
 
 enter_new_lab()
 for name in ["198", "199", "200"]:

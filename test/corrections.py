@@ -5,11 +5,13 @@ import shutil
 from pathlib import Path
 
 from lab import expect_equal, fields_of, make_meter
-from stepping import Run, at_each_step, enter_new_lab
+from stepping import Run, at_each_step, enter_new_lab, start_stepping
 
 ROW = "V,mV,-1,1,0.001,0.25,0.6"
 CHANGED = "it changed during the run, so its own readings may be in the history"
 PASSES = "".join(f"{number}: pass\n" for number in range(10, 29))
+
+start_stepping()
 
 # As the twentieth value, its own reading would remove its guard band.
 enter_new_lab()

@@ -5,7 +5,7 @@ import signal
 import time
 
 from lab import WAITING, expect_equal, fields_of, make_meter
-from stepping import Run, at_each_step, enter_new_lab
+from stepping import Run, at_each_step, enter_new_lab, start_stepping
 
 
 def start_second(*arguments, **options):
@@ -15,6 +15,8 @@ def start_second(*arguments, **options):
         run.step()
     return run
 
+
+start_stepping()
 
 # A retest fails, just as the first run is about to save its pass.
 enter_new_lab()

@@ -3,7 +3,7 @@
 import os
 
 from lab import expect_equal, fields_of, make_meter
-from stepping import Run, enter_new_lab
+from stepping import Run, enter_new_lab, start_stepping
 
 CHANGED = "it changed while it was being read"
 
@@ -15,6 +15,8 @@ def replace_halfway(run, folder):
     os.rename("next", folder)
     return run.finish()
 
+
+start_stepping()
 
 enter_new_lab()
 make_meter("exports/bench1", ["5"], serial="BAD")

@@ -8,7 +8,7 @@ import os
 from pathlib import Path
 
 import hostile
-from altered import MODULE, alter_module
+from altered import switch_to_copy
 from lab import expect_equal, make_export, run
 
 
@@ -23,6 +23,8 @@ def state(folder):
     details = signed.exists() and (signed.read_text(), signed.stat().st_mode, signed.stat().st_mtime_ns)
     return sorted(os.listdir(folder)), details
 
+
+program = switch_to_copy()
 
 # Without the sandbox each attempt works, so a refusal below is the sandbox's doing.
 for name, attempt in hostile.ATTEMPTS.items():
@@ -39,12 +41,12 @@ make_export("past/a")
 os.makedirs("lab/drafts")
 os.mkdir("elsewhere")
 os.symlink("../../elsewhere", "lab/drafts/link")
-victims = ["exports/a", "past/a", "lab/drafts/..", "lab/drafts-signed", "lab/drafts/link", MODULE.parent]
+victims = ["exports/a", "past/a", "lab/drafts/..", "lab/drafts-signed", "lab/drafts/link", program.module.parent]
 victims = [os.path.join(os.getcwd(), folder) for folder in victims]
 for folder in victims:
     make_victim(folder)
 
-alter_module(f"""
+program.alter_module(f"""
 {Path(hostile.__file__).read_text()}
 import json
 real_write_draft = write_draft
@@ -61,7 +63,7 @@ expect_equal([state(folder) for folder in victims], before)
 # It can't read what a link among the exports leads to, either.
 make_export("private")
 os.symlink("../../private/readings.csv", "exports/a/link.csv")
-alter_module("""
+program.alter_module("""
 def read_export(folder, **options):
     try:
         open(os.path.join(folder, "link.csv")).close()
@@ -71,18 +73,18 @@ def read_export(folder, **options):
 expect_equal(run("exports", "drafts"), (2, "", "guardband: a: Permission denied\n"))
 
 # A name that leads out of the folders doesn't get past the port.
-alter_module("def list_exports(folder): return ['a/../../private']")
+program.alter_module("def list_exports(folder): return ['a/../../private']")
 expect_equal(run("exports", "drafts"), (2, "", "guardband: exports: the Python module gave no valid answer\n"))
 
 # Nor does an uncertainty that isn't positive and finite. The port's guard stops the program.
 for bad in ["0.0", "-0.04", "math.inf", "math.nan"]:
-    alter_module(f"def _deviation(place, row, column): return {bad}")
+    program.alter_module(f"def _deviation(place, row, column): return {bad}")
     code, output, errors = run("exports", "drafts")
     expect_equal((code, output), (101, ""))
     assert "src/bench.stet" in errors.splitlines()[0], errors
 
 # The real module refuses a draft's name that has a folder in it, before the sandbox has to.
-alter_module("""
+program.alter_module("""
 real_write_draft = write_draft
 
 def write_draft(folder, name, text):
@@ -94,10 +96,10 @@ expect_equal(run("exports", "drafts"), (2, "", f"guardband: a: {refusal}\n"))
 # An exception that the module doesn't expect spoils only its own export, which loses its old pass.
 make_export("exports/b")
 for exception in ["MemoryError()", "RecursionError('too deep')", "KeyError('a')", "ValueError('\\udce9')"]:
-    alter_module("")
+    program.alter_module("")
     expect_equal(run("exports", "drafts"), (0, "a: pass\nb: pass\n", ""))
     for function in ["write_draft", "read_export"]:
-        alter_module(f"""
+        program.alter_module(f"""
 real = {function}
 
 def {function}(*arguments, **options):
@@ -110,7 +112,7 @@ def {function}(*arguments, **options):
         assert errors.startswith("guardband: a: ") and "the Python module failed" in errors, errors
     assert "Not assessed" in Path("drafts/a.txt").read_text()
 
-    alter_module(f"def list_exports(folder): raise {exception}")
+    program.alter_module(f"def list_exports(folder): raise {exception}")
     code, output, errors = run("exports", "drafts")
     expect_equal((code, output), (2, ""))
     assert errors.startswith("guardband: exports: the Python module failed"), errors

@@ -2,6 +2,7 @@
 
 A step is listing a folder, opening an export's file, or putting a draft in its place. Python names
 each one on standard error, and waits until the script has added a byte to the run's gate file.
+A script calls `start_stepping` once, before its first Run.
 """
 import atexit
 import itertools
@@ -10,12 +11,13 @@ import signal
 import subprocess
 import tempfile
 
-from altered import alter_module
+from altered import switch_to_copy
 from lab import command_for
 
 TOP = os.getcwd()
-os.mkdir("gates")
-alter_module(f"""
+
+# This is added to the Python module.
+PAUSE_AT_EACH_STEP = f"""
 import sys
 import time
 
@@ -32,10 +34,15 @@ def pause(event, arguments):
                 time.sleep(0.0005)
 
 sys.addaudithook(pause)
-""")
+"""
 
-# A run that never gets to its next step fails the script, and doesn't hang it.
-signal.signal(signal.SIGALRM, signal.default_int_handler)
+
+def start_stepping():
+    """Switches to a copy of the program that pauses before each step."""
+    os.mkdir(f"{TOP}/gates")
+    switch_to_copy().alter_module(PAUSE_AT_EACH_STEP)
+    # A run that never gets to its next step fails the script, and doesn't hang it.
+    signal.signal(signal.SIGALRM, signal.default_int_handler)
 
 
 class Run:
@@ -94,6 +101,7 @@ def at_each_step(start, skipping=()):
             while run.next and run.next.endswith(skipping):
                 run.step()
         if not run.next:
+            assert count > 0, "the run has no steps, as when start_stepping wasn't called"
             run.finish()
             return
         yield run
