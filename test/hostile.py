@@ -1,4 +1,4 @@
-"""Ways to change what's in a victim's folder, for sandbox.py to add to the Python module."""
+"""Ways to change what's in a victim's folder, for access_sandbox.py to add to the Python module."""
 import errno
 import os
 import subprocess

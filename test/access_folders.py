@@ -1,10 +1,9 @@
 #!/usr/bin/env python3
-"""Python reads only the exports, writes only in the drafts folder, and leaves no draft half written."""
+"""Python reads only the exports and writes only in the drafts folder, whatever their links and names."""
 import os
-from concurrent.futures import ThreadPoolExecutor
 from pathlib import Path
 
-from lab import READING_HEADER, WAITING, expect_equal, make_export, run, snapshot
+from lab import expect_equal, make_export, run, snapshot
 
 # Links that were planted under the drafts' names are replaced, and not written through.
 make_export("lab/exports/hard")
@@ -41,34 +40,9 @@ errors = "".join(f"guardband: {name}: {file}.csv: a link leads out of the export
 for exports in ["linked", "linked/", "linked-alias"]:
     expect_equal(run(exports, "drafts"), (2, "e: pass\n", errors))
 
-# A draft that can't be saved is reported, with no verdict and no temporary file.
-os.makedirs("blocked/hard.txt")
-expect_equal(
-    run("lab/exports", "blocked"),
-    (2, "soft: pass\n", "guardband: hard: its draft couldn't be saved: Is a directory\n"),
-)
-expect_equal(sorted(os.listdir("blocked")), ["hard.txt", "soft.txt"])
-
-# So is each one if there's no folder to lock, and none can be made.
-Path("file").touch()
-errors = "".join(f"guardband: {name}: its draft couldn't be saved: Not a directory\n" for name in ["hard", "soft"])
-expect_equal(run("lab/exports", "file"), (2, "", errors))
-
 # The folders' own names can be any bytes. The last is a character that Stet uses as an escape.
 for name in [b"caf\xe9", "caf\u00e9".encode(), bytes(range(0x80, 0x100)), "\U0010fee9".encode()]:
     folder = f"named/{os.fsdecode(name)}"
     make_export(f"{folder}/exports/a")
     expect_equal(run(f"{folder}/exports", f"{folder}/drafts"), (0, "a: pass\n", ""))
     expect_equal(os.listdir(f"{folder}/drafts"), ["a.txt"])
-
-# When runs share a drafts folder, each draft is wholly one run's.
-for number in range(10):
-    make_export(f"busy/{number}", readings=READING_HEADER + "R,1500.19\n" * 1000)
-targets = ["0.02", "0.01", "0.001", "1e-30"]
-alone = [run("busy", f"alone-{target}", target) for target in targets]
-with ThreadPoolExecutor(len(targets)) as pool:
-    together = list(pool.map(lambda target: run("busy", "shared", target), targets))
-expect_equal([(code, output, errors.removeprefix(WAITING)) for code, output, errors in together], alone)
-expect_equal(len(snapshot("shared")), 10)
-for name, draft in snapshot("shared").items():
-    assert any(draft.contents == Path(f"alone-{target}", name).read_bytes() for target in targets), name

@@ -7,7 +7,7 @@ import os
 from pathlib import Path
 from unittest import mock
 
-from lab import expect_equal, import_benchcert
+from lab import expect_equal, import_benchcert, make_export, run
 
 benchcert = import_benchcert()
 
@@ -43,3 +43,19 @@ for number, fails in enumerate(itertools.product([False, True], repeat=len(STEPS
         expect_equal(files["a.txt"], "old")
     else:
         expect_equal((steps, message, files), (steps, "Input/output error", {}))
+
+for name in ["a", "b"]:
+    make_export(f"exports/{name}")
+
+# A draft that can't be saved is reported, with no verdict and no temporary file.
+os.makedirs("blocked/a.txt")
+expect_equal(
+    run("exports", "blocked"),
+    (2, "b: pass\n", "guardband: a: its draft couldn't be saved: Is a directory\n"),
+)
+expect_equal(sorted(os.listdir("blocked")), ["a.txt", "b.txt"])
+
+# So is each one if there's no folder to lock, and none can be made.
+Path("file").touch()
+errors = "".join(f"guardband: {name}: its draft couldn't be saved: Not a directory\n" for name in ["a", "b"])
+expect_equal(run("exports", "file"), (2, "", errors))

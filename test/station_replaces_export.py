@@ -1,7 +1,8 @@
 #!/usr/bin/env python3
 """Whatever a station does meanwhile, what's read is the export as it stood at one moment, or is refused.
 
-The station takes its steps between the module's calls to the file system, at moments that are drawn.
+First the module is tried alone, with a station that takes its steps between the module's calls to
+the file system, at moments that are drawn. Then the whole command is, with one replacement.
 """
 import builtins
 import contextlib
@@ -13,12 +14,14 @@ from pathlib import Path
 from types import SimpleNamespace
 from unittest import mock
 
-from lab import expect_equal, import_benchcert, make_meter
+from lab import expect_equal, fields_of, import_benchcert, make_meter
+from stepping import Run, enter_new_lab, start_stepping
 
 benchcert = import_benchcert()
 
 rng = random.Random(26)
 FOLDER, FILES = "exports/a", ["instrument.csv", "quantities.csv", "readings.csv"]
+CHANGED = "it changed while it was being read"
 
 # Each file tells which version it's of, and is the same size in both.
 for version in [0, 1]:
@@ -154,3 +157,32 @@ for station, steps in STEPS.items():
     for _ in range(300):
         moments = rng.choices(range(calls), k=rng.randint(1, 3 * steps if has_fine_clock() else steps))
         check(station, rng.choice([moments, moments[:1] * steps + moments[steps:]]))
+
+
+def replace_halfway(run, folder):
+    """Moves GOOD in once the run has read BAD's serial, and before it has read BAD's reading."""
+    run.go_to(f"{folder}/readings.csv")
+    os.rename(folder, "done")
+    os.rename("next", folder)
+    return run.finish()
+
+
+start_stepping()
+
+# The command refuses the export, and doesn't judge it on a mix of the two.
+enter_new_lab()
+make_meter("exports/bench1", ["5"], serial="BAD")
+make_meter("next", ["0"], serial="GOOD")
+expect_equal(replace_halfway(Run("exports", "drafts"), "exports/bench1"), (2, "", f"guardband: bench1: {CHANGED}\n"))
+expect_equal(fields_of("drafts/bench1.txt")["Not assessed"], CHANGED)
+
+# A past export is left out.
+enter_new_lab()
+make_meter("exports/a", ["0"])
+make_meter("past/bench1", ["5"], serial="BAD")
+make_meter("next", ["0"], serial="GOOD")
+expect_equal(
+    replace_halfway(Run("exports", "drafts", history="past"), "past/bench1"),
+    (2, "a: pass\n", f"guardband: history: bench1: {CHANGED}\n"),
+)
+expect_equal(fields_of("drafts/a.txt")["Past calibrations"], "0, too few")

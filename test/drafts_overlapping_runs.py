@@ -3,8 +3,11 @@
 import os
 import signal
 import time
+from concurrent.futures import ThreadPoolExecutor
+from pathlib import Path
 
-from lab import WAITING, expect_equal, fields_of, make_meter
+import lab
+from lab import READING_HEADER, WAITING, expect_equal, fields_of, make_export, make_meter, snapshot
 from stepping import Run, at_each_step, enter_new_lab, start_stepping
 
 
@@ -15,6 +18,18 @@ def start_second(*arguments, **options):
         run.step()
     return run
 
+
+# When runs start together and go at their own pace, each draft is wholly one run's.
+for number in range(10):
+    make_export(f"busy/{number}", readings=READING_HEADER + "R,1500.19\n" * 1000)
+targets = ["0.02", "0.01", "0.001", "1e-30"]
+alone = [lab.run("busy", f"alone-{target}", target) for target in targets]
+with ThreadPoolExecutor(len(targets)) as pool:
+    together = list(pool.map(lambda target: lab.run("busy", "shared", target), targets))
+expect_equal([(code, output, errors.removeprefix(WAITING)) for code, output, errors in together], alone)
+expect_equal(len(snapshot("shared")), 10)
+for name, draft in snapshot("shared").items():
+    assert any(draft.contents == Path(f"alone-{target}", name).read_bytes() for target in targets), name
 
 start_stepping()
 
