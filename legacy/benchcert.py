@@ -1,5 +1,11 @@
 """Reads the export folders that test stations leave behind, and writes certificate drafts.
 
+It has four parts, in this order:
+- Reading exports: lists a folder's exports, and reads each as it stood at one moment.
+- Noticing changes: gives an export a stamp, which is different once the export has changed.
+- Parsing: turns an export's three CSV files into an Export, or says what's wrong with them.
+- Saving drafts: has runs take turns at a drafts folder, and saves each draft whole.
+
 It needs only Python's own library. README.md describes the files. Limits and readings are kept as
 the text that the station wrote, since a float would round them.
 """
@@ -39,6 +45,9 @@ class ExportGone(BenchError):
     """The export isn't in its folder any more, as when it's been archived."""
 
 
+# Reading exports
+
+
 def list_exports(folder):
     """Returns the names of the exports in a folder, in order, leaving out hidden ones.
 
@@ -66,6 +75,14 @@ def read_export(folder, allow_blank_spread=False):
             raise BenchError("it changed while it was being read")
 
 
+def _check_size(name, size):
+    if size > MAX_FILE_BYTES:
+        raise BenchError(f"{name}: it's over {MAX_FILE_MIB} MiB")
+
+
+# Noticing changes
+
+
 def stamp_export(folder):
     """Returns a text that's different once the export has changed.
 
@@ -86,79 +103,6 @@ def stamp_export(folder):
     return hashlib.sha256(repr([details, digests]).encode()).hexdigest()
 
 
-class DraftsFolder:
-    """A folder that runs take turns to save drafts in. A turn ends with `close`, or with the process.
-
-    The lock is on the folder itself, so every path leads to the same one, and it leaves no file.
-    """
-
-    def __init__(self, path):
-        self.path, self.descriptor, self.absence = path, None, None
-
-    def lock(self, wait):
-        """Returns False if another run has the folder, and `wait` is false."""
-        try:
-            self.descriptor = os.open(self.path, os.O_RDONLY | os.O_DIRECTORY)
-            fcntl.flock(self.descriptor, fcntl.LOCK_EX if wait else fcntl.LOCK_EX | fcntl.LOCK_NB)
-        except OSError as error:
-            self.close()
-            if isinstance(error, BlockingIOError):
-                return False
-            if os.path.isdir(self.path):
-                raise BenchError(error.strerror) from error
-            # With no folder there's nobody to wait for, and each save says why it can't be made.
-            self.absence = error.strerror
-        return True
-
-    def save(self, name, text):
-        if self.absence:
-            raise BenchError(self.absence)
-        write_draft(self.path, name, text)
-
-    def close(self):
-        if self.descriptor is not None:
-            os.close(self.descriptor)
-            self.descriptor = None
-
-
-def write_draft(folder, name, text):
-    """Saves text as NAME.txt in the folder. A reader sees the old draft or the new one, never a part.
-
-    The rename replaces a link of that name, where opening it would write to wherever it leads.
-    If the save fails, the old draft is removed, since it may show a pass that no longer holds.
-    """
-    if os.path.basename(name) != name:
-        raise BenchError("a draft's name can't have a folder in it")
-
-    draft = os.path.join(folder, name + ".txt")
-    temporary = os.path.join(folder, f".{os.urandom(8).hex()}.tmp")
-    try:
-        with open(temporary, "x", encoding="utf-8", newline="") as file:
-            file.write(text)
-            file.flush()
-            os.fsync(file.fileno())
-        os.replace(temporary, draft)
-    except OSError as error:
-        for path in (temporary, draft):
-            with contextlib.suppress(OSError):
-                os.remove(path)
-        warning = ", and the old one is still there" if os.path.isfile(draft) else ""
-        raise BenchError(error.strerror + warning) from error
-
-    _sync_folder(folder)
-
-
-def _sync_folder(folder):
-    try:
-        descriptor = os.open(folder, os.O_RDONLY)
-        try:
-            os.fsync(descriptor)
-        finally:
-            os.close(descriptor)
-    except OSError as error:
-        raise BenchError(error.strerror) from error
-
-
 def _details(look, path):
     """Returns which file this is and when it last changed, or else the error's number."""
     try:
@@ -177,6 +121,9 @@ def _digest(path):
             return hashlib.sha256(file.read(min(found.st_size, MAX_FILE_BYTES))).digest()
     except OSError as error:
         return error.errno
+
+
+# Parsing
 
 
 def _parse_export(folder, allow_blank_spread, stamp):
@@ -293,11 +240,82 @@ def _read_text(folder, name):
     return text
 
 
-def _check_size(name, size):
-    if size > MAX_FILE_BYTES:
-        raise BenchError(f"{name}: it's over {MAX_FILE_MIB} MiB")
-
-
 def _is_within(path, folder):
     folder = os.path.realpath(folder)
     return os.path.commonpath([os.path.realpath(path), folder]) == folder
+
+
+# Saving drafts
+
+
+class DraftsFolder:
+    """A folder that runs take turns to save drafts in. A turn ends with `close`, or with the process.
+
+    The lock is on the folder itself, so every path leads to the same one, and it leaves no file.
+    """
+
+    def __init__(self, path):
+        self.path, self.descriptor, self.absence = path, None, None
+
+    def lock(self, wait):
+        """Returns False if another run has the folder, and `wait` is false."""
+        try:
+            self.descriptor = os.open(self.path, os.O_RDONLY | os.O_DIRECTORY)
+            fcntl.flock(self.descriptor, fcntl.LOCK_EX if wait else fcntl.LOCK_EX | fcntl.LOCK_NB)
+        except OSError as error:
+            self.close()
+            if isinstance(error, BlockingIOError):
+                return False
+            if os.path.isdir(self.path):
+                raise BenchError(error.strerror) from error
+            # With no folder there's nobody to wait for, and each save says why it can't be made.
+            self.absence = error.strerror
+        return True
+
+    def save(self, name, text):
+        if self.absence:
+            raise BenchError(self.absence)
+        write_draft(self.path, name, text)
+
+    def close(self):
+        if self.descriptor is not None:
+            os.close(self.descriptor)
+            self.descriptor = None
+
+
+def write_draft(folder, name, text):
+    """Saves text as NAME.txt in the folder. A reader sees the old draft or the new one, never a part.
+
+    The rename replaces a link of that name, where opening it would write to wherever it leads.
+    If the save fails, the old draft is removed, since it may show a pass that no longer holds.
+    """
+    if os.path.basename(name) != name:
+        raise BenchError("a draft's name can't have a folder in it")
+
+    draft = os.path.join(folder, name + ".txt")
+    temporary = os.path.join(folder, f".{os.urandom(8).hex()}.tmp")
+    try:
+        with open(temporary, "x", encoding="utf-8", newline="") as file:
+            file.write(text)
+            file.flush()
+            os.fsync(file.fileno())
+        os.replace(temporary, draft)
+    except OSError as error:
+        for path in (temporary, draft):
+            with contextlib.suppress(OSError):
+                os.remove(path)
+        warning = ", and the old one is still there" if os.path.isfile(draft) else ""
+        raise BenchError(error.strerror + warning) from error
+
+    _sync_folder(folder)
+
+
+def _sync_folder(folder):
+    try:
+        descriptor = os.open(folder, os.O_RDONLY)
+        try:
+            os.fsync(descriptor)
+        finally:
+            os.close(descriptor)
+    except OSError as error:
+        raise BenchError(error.strerror) from error
