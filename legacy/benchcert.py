@@ -21,9 +21,14 @@ import re
 import stat
 from collections import namedtuple
 
-Export = namedtuple("Export", "model serial date reading_count quantities stamp")
+Export = namedtuple("Export", "model serial date reading_count quantities")
 Quantity = namedtuple("Quantity", "line name unit lower upper resolution uncertainty spread readings")
 Reading = namedtuple("Reading", "line text")
+
+# What one look at a path found, or else the number of the error that it met. The other is None.
+Look = namedtuple("Look", "found error")
+# How an export stood, in Looks. `entry` is at its own name in the folder above, even if that's a link.
+Snapshot = namedtuple("Snapshot", "contents files folder entry")
 
 FILES = ["instrument.csv", "quantities.csv", "readings.csv"]
 INSTRUMENT_COLUMNS = ["model", "serial", "date"]
@@ -62,17 +67,33 @@ def list_exports(folder):
 
 
 def read_export(folder, allow_blank_spread=False):
-    """Reads one instrument's export folder, as it stood at one moment, or else refuses it.
+    """Returns one instrument's Export and its stamp, as it stood at one moment, or else refuses it.
 
     Links may lead anywhere in the folder above it. A blank spread, if it's allowed, is returned as None.
     """
-    stamp = stamp_export(folder)
+    before = _check_and_snapshot(folder)
     try:
-        return _parse_export(folder, allow_blank_spread, stamp)
+        return _parse_export(folder, allow_blank_spread), _stamp_of(before)
     finally:
         # This outranks any fault that was found, which may only be the change's doing.
-        if stamp_export(folder) != stamp:
+        if _check_and_snapshot(folder) != before:
             raise BenchError("it changed while it was being read")
+
+
+def _check_and_snapshot(folder):
+    """Refuses an export that's too large or is gone, and otherwise returns how it stands."""
+    check_sizes(folder)
+    snapshot = _take_snapshot(folder)
+    if snapshot.entry.error in [errno.ENOENT, errno.ENOTDIR] or os.path.isfile(folder):
+        raise ExportGone("it's gone")
+    return snapshot
+
+
+def check_sizes(folder):
+    """Refuses an export that has a file that's too large, without reading any of it."""
+    for name in FILES:
+        with contextlib.suppress(OSError):  # That's reported when the file is parsed.
+            _check_size(name, os.path.getsize(os.path.join(folder, name)))
 
 
 def _check_size(name, size):
@@ -84,49 +105,50 @@ def _check_size(name, size):
 
 
 def stamp_export(folder):
-    """Returns a text that's different once the export has changed.
+    """Returns a text that's different once the export has changed."""
+    return _stamp_of(_take_snapshot(folder))
 
-    The times show a change that's been undone, and the contents show one that the times miss.
-    It refuses an export that's gone, or has a file that's too large.
-    """
+
+def _stamp_of(snapshot):
+    return hashlib.sha256(repr(snapshot).encode()).hexdigest()
+
+
+def _take_snapshot(folder):
+    """The times show a change that's been undone, and the contents show one that the times miss."""
     paths = [os.path.join(folder, name) for name in FILES]
-    # The sizes come first, so that nothing is read only to be refused for a later file's size.
-    for name, path in zip(FILES, paths):
-        with contextlib.suppress(OSError):  # That's reported when the file is parsed.
-            _check_size(name, os.path.getsize(path))
-
-    digests = [_digest(path) for path in paths]
-    # The folder comes last, so that one which leaves partway through is gone, and not just changed.
-    details = [_details(look, path) for path in [*paths, folder] for look in [os.stat, os.lstat]]
-    if details[-1] in [errno.ENOENT, errno.ENOTDIR] or os.path.isfile(folder):
-        raise ExportGone("it's gone")
-    return hashlib.sha256(repr([details, digests]).encode()).hexdigest()
+    contents = [_look_inside(path) for path in paths]
+    files = [(_look_at(path, os.stat), _look_at(path, os.lstat)) for path in paths]
+    followed = _look_at(folder, os.stat)
+    # This comes last, so that an export which leaves partway through is gone, and not just changed.
+    entry = _look_at(folder, os.lstat)
+    return Snapshot(contents, files, followed, entry)
 
 
-def _details(look, path):
-    """Returns which file this is and when it last changed, or else the error's number."""
+def _look_at(path, get_details):
+    """Finds which file this is, and when it last changed."""
     try:
-        found = look(path)
+        details = get_details(path)
     except OSError as error:
-        return error.errno
-    return found.st_dev, found.st_ino, found.st_size, found.st_mtime_ns, found.st_ctime_ns
+        return Look(None, error.errno)
+    return Look((details.st_dev, details.st_ino, details.st_size, details.st_mtime_ns, details.st_ctime_ns), None)
 
 
-def _digest(path):
+def _look_inside(path):
+    """Finds a digest of a file's contents. It's empty for what isn't a plain file, which isn't opened."""
     try:
-        found = os.stat(path)
-        if not stat.S_ISREG(found.st_mode):
-            return None
+        details = os.stat(path)
+        if not stat.S_ISREG(details.st_mode):
+            return Look(b"", None)
         with open(path, "rb") as file:
-            return hashlib.sha256(file.read(min(found.st_size, MAX_FILE_BYTES))).digest()
+            return Look(hashlib.sha256(file.read(min(details.st_size, MAX_FILE_BYTES))).digest(), None)
     except OSError as error:
-        return error.errno
+        return Look(None, error.errno)
 
 
 # Parsing
 
 
-def _parse_export(folder, allow_blank_spread, stamp):
+def _parse_export(folder, allow_blank_spread):
     instruments = [row for _, row in _read_rows(folder, "instrument.csv", INSTRUMENT_COLUMNS, ["reading_count"])]
     # A row with all of its cells blank has been skipped, like any other blank row.
     if not instruments:
@@ -141,7 +163,7 @@ def _parse_export(folder, allow_blank_spread, stamp):
         quantities[row["quantity"]].readings.append(Reading(line, row["reading"]))
 
     [row] = instruments
-    return Export(row["model"], row["serial"], row["date"], row.get("reading_count"), list(quantities.values()), stamp)
+    return Export(row["model"], row["serial"], row["date"], row.get("reading_count"), list(quantities.values()))
 
 
 def _read_quantities(folder, allow_blank_spread):

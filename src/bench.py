@@ -32,18 +32,20 @@ def list_exports(exports):
 
 def stamp_export(exports, name):
     with errors_as_problems():
-        return benchcert.stamp_export(export_path(exports, name))
+        folder = export_path(exports, name)
+        benchcert.check_sizes(folder)  # A stamp reads the files, and a large one has to be refused promptly.
+        return benchcert.stamp_export(folder)
 
 
 def read_export(exports, name, allow_blank_spread):
     with errors_as_problems():
         try:
-            export = benchcert.read_export(export_path(exports, name), allow_blank_spread=allow_blank_spread)
+            export, stamp = benchcert.read_export(export_path(exports, name), allow_blank_spread=allow_blank_spread)
         except benchcert.ExportGone:
             return None
 
     quantities = [convert_quantity(each) for each in export.quantities]
-    return Export(export.model, export.serial, export.date, export.reading_count, quantities, export.stamp)
+    return Export(export.model, export.serial, export.date, export.reading_count, quantities, stamp)
 
 
 def write_draft(drafts, name, text):

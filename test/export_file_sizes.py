@@ -5,6 +5,7 @@ import tracemalloc
 from unittest import mock
 
 from lab import INSTRUMENT, QUANTITIES, READING_HEADER, READINGS, expect_equal, expect_refusals, import_benchcert, make_export
+from stepping import Run, start_stepping
 
 benchcert = import_benchcert()
 
@@ -63,3 +64,12 @@ assert peak < CAP + (1 << 20), peak
 make_export("runaway/a", readings=READING_HEADER + "R,1\n" * 8_000_000)
 make_export("runaway/b")
 expect_refusals("runaway", {"a": f"readings.csv: {TOO_LARGE}"}, "b: pass\n")
+
+# With a history, the exports are stamped first. That doesn't open a large one's files either.
+start_stepping()
+os.mkdir("past")
+run = Run("huge", "drafts", history="past")
+while not run.has_ended:
+    assert not (run.next or "").startswith("open"), run.next
+    run.step()
+expect_equal(run.finish(), (2, "", "".join(f"guardband: {file}: {file}.csv: {TOO_LARGE}\n" for file in FILES)))

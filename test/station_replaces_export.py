@@ -80,7 +80,7 @@ def overwrites_files_and_keeps_their_times():
 def read_now(folder=FOLDER):
     """Returns the versions of the export's three files, or the reason for refusing it."""
     try:
-        export = benchcert.read_export(folder)
+        export, _ = benchcert.read_export(folder)
     except benchcert.BenchError as error:
         return str(error)
     [quantity] = export.quantities
