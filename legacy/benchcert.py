@@ -50,6 +50,10 @@ class ExportGone(BenchError):
     """The export isn't in its folder any more, as when it's been archived."""
 
 
+class FolderBusy(BenchError):
+    """Another run has the drafts folder."""
+
+
 # Reading exports
 
 
@@ -270,39 +274,52 @@ def _is_within(path, folder):
 # Saving drafts
 
 
-class DraftsFolder:
-    """A folder that runs take turns to save drafts in. A turn ends with `close`, or with the process.
+def take_turn(path, wait):
+    """Returns a LockedFolder to save drafts in, or a MissingFolder if there's no folder to lock.
+
+    If another run has the folder, it waits for that to end, or raises FolderBusy if `wait` is false.
+    """
+    try:
+        return LockedFolder(path, wait)
+    except BlockingIOError as error:
+        raise FolderBusy("another run has it") from error
+    except OSError as error:
+        if os.path.isdir(path):
+            raise BenchError(error.strerror) from error
+        return MissingFolder(error.strerror)
+
+
+class LockedFolder:
+    """A drafts folder that this run has to itself, until `close` or the end of the process.
 
     The lock is on the folder itself, so every path leads to the same one, and it leaves no file.
     """
 
-    def __init__(self, path):
-        self.path, self.descriptor, self.absence = path, None, None
-
-    def lock(self, wait):
-        """Returns False if another run has the folder, and `wait` is false."""
+    def __init__(self, path, wait):
+        self.path, self.descriptor = path, os.open(path, os.O_RDONLY | os.O_DIRECTORY)
         try:
-            self.descriptor = os.open(self.path, os.O_RDONLY | os.O_DIRECTORY)
             fcntl.flock(self.descriptor, fcntl.LOCK_EX if wait else fcntl.LOCK_EX | fcntl.LOCK_NB)
-        except OSError as error:
+        except OSError:
             self.close()
-            if isinstance(error, BlockingIOError):
-                return False
-            if os.path.isdir(self.path):
-                raise BenchError(error.strerror) from error
-            # With no folder there's nobody to wait for, and each save says why it can't be made.
-            self.absence = error.strerror
-        return True
+            raise
 
     def save(self, name, text):
-        if self.absence:
-            raise BenchError(self.absence)
         write_draft(self.path, name, text)
 
     def close(self):
         if self.descriptor is not None:
             os.close(self.descriptor)
             self.descriptor = None
+
+
+class MissingFolder:
+    """Stands in for a drafts folder that isn't there. There's nobody to wait for, and each save fails."""
+
+    def __init__(self, reason):
+        self.reason = reason
+
+    def save(self, name, text):
+        raise BenchError(self.reason)
 
 
 def write_draft(folder, name, text):

@@ -5,7 +5,7 @@ from contextlib import contextmanager
 import benchcert
 from stet import Export, ExportedQuantity, ExportedReading, Problem
 
-Drafts = benchcert.DraftsFolder
+Drafts = benchcert.LockedFolder | benchcert.MissingFolder
 
 
 @contextmanager
@@ -21,8 +21,10 @@ def errors_as_problems():
 
 def lock_drafts(folder, wait):
     with errors_as_problems():
-        drafts = Drafts(convert_path(folder))
-        return drafts if drafts.lock(wait) else None
+        try:
+            return benchcert.take_turn(convert_path(folder), wait)
+        except benchcert.FolderBusy:
+            return None
 
 
 def list_exports(exports):
