@@ -3,7 +3,7 @@ import os
 from contextlib import contextmanager
 
 import benchcert
-from stet import Export, ExportedQuantity, ExportedReading, Problem
+from stet import Export, ExportedQuantity, ExportedReading, Lookup, Problem
 
 Drafts = benchcert.LockedFolder | benchcert.MissingFolder
 
@@ -44,10 +44,10 @@ def read_export(exports, name, allow_blank_spread):
         try:
             export, stamp = benchcert.read_export(export_path(exports, name), allow_blank_spread=allow_blank_spread)
         except benchcert.ExportGone:
-            return None
+            return Lookup.gone
 
     quantities = [convert_quantity(each) for each in export.quantities]
-    return Export(export.model, export.serial, export.date, export.reading_count, quantities, stamp)
+    return Lookup.found(Export(export.model, export.serial, export.date, export.reading_count, quantities, stamp))
 
 
 def write_draft(drafts, name, text):

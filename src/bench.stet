@@ -32,6 +32,10 @@ pub data ExportedQuantity {
 
 pub data ExportedReading { line: Int, text: Text }
 
+// An export is gone if it has left its folder since it was listed. One that has only lost a file,
+// or is a broken link, is a Problem.
+pub type Lookup = found(Export) | gone
+
 // A grant that's passed to Python can't have `with_max_file_size`, so the cap is on the text.
 pub const max_draft_mib = 16
 pub type DraftText = Text where it.size <= max_draft_mib << 20
@@ -53,13 +57,12 @@ pub port Bench {
   stamp_export(exports: grants.Readable, name: Name) reads exports within forever
     -> ok(Stamp) | failed(Problem)
 
-  // It's none if the export is gone. One that has lost a file, or is a broken link, is a problem.
   read_export(
     exports: grants.Readable,
     name: Name,
     allow_blank_spread: Bool,
-  ) reads exports within forever -> ok(Export?) | failed(Problem)
-    guarded claim if result is :ok(some(found)) {
+  ) reads exports within forever -> ok(Lookup) | failed(Problem)
+    guarded claim if result is :ok(:found(found)) {
       every quantity in found.quantities {
         is_positive_and_finite(quantity.uncertainty) and match quantity.spread {
           some(spread) => is_positive_and_finite(spread)
@@ -93,9 +96,9 @@ pub fn list_exports(folder: grants.Readable) -> List<Name> {
   }
 }
 
-pub fn read_export(folder: grants.Readable, name: Name, allow_blank_spread: Bool) -> Export? {
+pub fn read_export(folder: grants.Readable, name: Name, allow_blank_spread: Bool) -> Lookup {
   match Bench.read_export(folder, name, allow_blank_spread) {
-    :ok(found) => found
+    :ok(lookup) => lookup
     :failed(problem) => fail problem
     else => fail no_answer()
   }
@@ -114,6 +117,7 @@ pub fn no_answer() -> Problem {
   Problem { message: "the Python module gave no valid answer" }
 }
 
+// For an export that turns out to be gone.
 pub fn gone() -> Problem {
   Problem { message: "it's gone from its folder, which changed during the run" }
 }

@@ -14,11 +14,11 @@ fn read_named(name: Str) -> Bench.read_export {
 }
 
 test "an export's numbers arrive as the station wrote them" {
-  :ok(some(found)) = read_named("resistor-88") else panic("it's readable")
+  :ok(:found(found)) = read_named("resistor-88") else panic("it's readable")
   expect found == Export { ..resistor_export(), stamp: found.stamp }
 }
 
-test "a missing export is gone" { expect read_named("none") == :ok(none) }
+test "a missing export is gone" { expect read_named("none") == :ok(:gone) }
 
 test "a missing file is a problem that names it" {
   expect Bench.read_export(grants.readable("testdata"), copy "exports".bytes, false)
@@ -41,7 +41,7 @@ CarelessBench is Bench {
     _name: Name,
     _allow_blank_spread: Bool,
   ) -> Bench.read_export {
-    :ok(some(@answer))
+    :ok(:found(@answer))
   }
 
   fn write_draft(self, _drafts: Drafts, _name: Name, _text: DraftText) -> Bench.write_draft { :ok }

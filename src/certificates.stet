@@ -84,7 +84,7 @@ fn certify(
   // **Verdict and draft.** The verdict is the instrument's, for what Python read from this export.
   // It's returned only if the draft that goes with it has been saved under the export's name.
   claim if succeeds {
-    any Bench.read_export(_, read_name, allow_blank_spread) returned :ok(some(found)) {
+    any Bench.read_export(_, read_name, allow_blank_spread) returned :ok(:found(found)) {
       read_name == name
         and allow_blank_spread == (past is not none)
         and Calibration.of(found, past?.history, target) returns calibration
@@ -98,14 +98,14 @@ fn certify(
   // **Not in its own history.** With a history, the export is as it was before that was read.
   claim if succeeds and past is some(earlier) {
     every Bench.read_export returned answer {
-      answer is :ok(some(found)) and earlier.stamps.get(name) == some(found.stamp)
+      answer is :ok(:found(found)) and earlier.stamps.get(name) == some(found.stamp)
     }
   }
 
   // **No stale pass.** Even if the export is refused, it tries once to replace its draft, with one
   // that gives the reason. It touches no other draft, and none at all if the export is gone.
-  claim Bench.write_draft called or Bench.read_export returned :ok(none)
-  claim before Bench.write_draft(_, _, _) { not Bench.read_export returned :ok(none) }
+  claim Bench.write_draft called or Bench.read_export returned :ok(:gone)
+  claim before Bench.write_draft(_, _, _) { not Bench.read_export returned :ok(:gone) }
   claim Bench.write_draft.calls.size <= 1
   claim before Bench.write_draft(_, saved_name, text) {
     saved_name == name
@@ -114,7 +114,7 @@ fn certify(
       })
   }
 
-  assessed = assess(exports, name, past, target) catch problem {
+  outcome = assess(exports, name, past, target) catch problem {
     save(drafts, name, draft.not_assessed(name.utf8_lossy(), problem.message)) catch second {
       fail Problem { message: "{problem.message}, and {second.message}" }
     }
@@ -122,19 +122,20 @@ fn certify(
     fail problem
   }
 
-  (verdict, text) = assessed else fail bench.gone()
-  save(drafts, name, text)
-  verdict
+  match outcome {
+    :gone => fail bench.gone()
+    :assessed(verdict, text) => {
+      save(drafts, name, text)
+      verdict
+    }
+  }
 }
 
-// Returns none if the export is gone.
-fn assess(
-  exports: grants.Readable,
-  name: Name,
-  past: Past?,
-  target: Number,
-) -> (Verdict, DraftText)? {
-  found = try bench.read_export(exports, name, allow_blank_spread: past is not none)
+type Outcome = assessed(Verdict, DraftText) | gone
+
+fn assess(exports: grants.Readable, name: Name, past: Past?, target: Number) -> Outcome {
+  lookup = bench.read_export(exports, name, allow_blank_spread: past is not none)
+  :found(found) = lookup else return :gone
   if past is some(earlier) and not earlier.is_unchanged(name, found.stamp) {
     fail Problem { message: "it changed during the run, so its own readings may be in the history" }
   }
@@ -143,7 +144,7 @@ fn assess(
   text = DraftText.of(draft.of(name.utf8_lossy(), calibration))
     else fail Problem { message: "the draft would be over {bench.max_draft_mib} MiB" }
 
-  (calibration.verdict(), text)
+  :assessed(calibration.verdict(), text)
 }
 
 fn save(drafts: Drafts, name: Name, text: DraftText) {

@@ -37,7 +37,7 @@ test "an answer that the port rejects leaves a draft with no verdict" {
 
 test "a draft over the cap never reaches Python" {
   huge = bench.Export { ..resistor_export(), model: "x".repeat(16 << 20) }
-  Bench.read_export.answer_next(:ok(some(huge)))
+  Bench.read_export.answer_next(:ok(:found(huge)))
   expect certify_resistor() fails Problem { message: "the draft would be over 16 MiB" }
   expect Bench.write_draft.calls.all(call => call.args.text.size < 200)
 }

@@ -55,13 +55,11 @@ fn gather(folder: grants.Readable, names: [Name]) -> (History, Bool) {
   }
 
   claim result.1
-    == not (bench.read_export failed _ or bench.read_export returned none or Record.of failed _)
+    == not (bench.read_export failed _ or bench.read_export returned :gone or Record.of failed _)
 
   var history = History.new(), is_whole = true
   for name in names {
-    record = {
-      Record.of(bench.read_export(folder, name, allow_blank_spread: true) else fail bench.gone())
-    } catch problem {
+    record = read_record(folder, name) catch problem {
       report("history: {shown(name)}: {problem.message}")
       is_whole = false
       continue
@@ -71,4 +69,11 @@ fn gather(folder: grants.Readable, names: [Name]) -> (History, Bool) {
   }
 
   (history, is_whole)
+}
+
+fn read_record(folder: grants.Readable, name: Name) -> Record {
+  match bench.read_export(folder, name, allow_blank_spread: true) {
+    :found(found) => Record.of(found)
+    :gone => fail bench.gone()
+  }
 }
