@@ -36,73 +36,76 @@ pub fn Kind.of(identity: Identity, measurement: Measurement) -> Kind {
   }
 }
 
-// A broken unit's value is none. It keeps its place, so that a later export can't stand in for it.
-type Pool { values: Map<Identity, Number?>, sample: Sample }
-  claim @sample.count == @values.entry_list().sum(entry => count_of(entry.value))
-  claim @sample.sum.value() == @values.entry_list().sum(entry => units_of(entry.value))
-  claim @sample.sum_of_squares.value() == @values.entry_list().sum(entry => square_of(entry.value))
+// What a past calibration gave. A broken unit has no value that counts, but it keeps its place, so
+// that a later export can't stand in for it.
+pub type Entry = counted(Number) | broken
 
-spec fn count_of(value: Number?) -> Int {
-  if value is none { 0 } else { 1 }
+type Pool { entries: Map<Identity, Entry>, sample: Sample }
+  claim @sample.count == @entries.entry_list().sum(pair => count_of(pair.value))
+  claim @sample.sum.value() == @entries.entry_list().sum(pair => units_of(pair.value))
+  claim @sample.sum_of_squares.value() == @entries.entry_list().sum(pair => square_of(pair.value))
+
+spec fn count_of(entry: Entry) -> Int {
+  if entry is :broken { 0 } else { 1 }
 }
 
-spec fn units_of(value: Number?) -> Int {
-  if value is some(number) { number.value() } else { 0 }
+spec fn units_of(entry: Entry) -> Int {
+  if entry is :counted(number) { number.value() } else { 0 }
 }
 
-spec fn square_of(value: Number?) -> Int { units_of(value) * units_of(value) }
+spec fn square_of(entry: Entry) -> Int { units_of(entry) * units_of(entry) }
 
 // Says that the sample has the value of each calibration but this one, and nothing else.
-spec fn is_of_others(sample: Sample, values: Map<Identity, Number?>, own: Identity) -> Bool {
-  entries = values.entry_list()
-  sample.count == entries.sum(entry => if entry.key == own { 0 } else { count_of(entry.value) })
+spec fn is_of_others(sample: Sample, entries: Map<Identity, Entry>, own: Identity) -> Bool {
+  pairs = entries.entry_list()
+  sample.count == pairs.sum(pair => if pair.key == own { 0 } else { count_of(pair.value) })
     and sample.sum.value()
-      == entries.sum(entry => if entry.key == own { 0 } else { units_of(entry.value) })
+      == pairs.sum(pair => if pair.key == own { 0 } else { units_of(pair.value) })
     and sample.sum_of_squares.value()
-      == entries.sum(entry => if entry.key == own { 0 } else { square_of(entry.value) })
+      == pairs.sum(pair => if pair.key == own { 0 } else { square_of(pair.value) })
 }
 
-fn Pool.new() -> Pool { Pool { values: Map(), sample: Sample.empty() } }
+fn Pool.new() -> Pool { Pool { entries: Map(), sample: Sample.empty() } }
 
-fn Pool.add(edit self, identity: Identity, value: Number?) {
-  if @values.has(identity) { return }
-  @values[identity] = value
-  if value is some(number) { @sample = @sample.plus(number) }
+fn Pool.add(edit self, identity: Identity, entry: Entry) {
+  if @entries.has(identity) { return }
+  @entries[identity] = entry
+  if entry is :counted(number) { @sample = @sample.plus(number) }
 }
 
 fn Pool.without(self, identity: Identity) -> Sample {
-  claim is_of_others(result, @values, identity)
+  claim is_of_others(result, @entries, identity)
 
-  if @values.get(identity) is some(some(own)) { @sample.minus(own) } else { @sample }
+  if @entries.get(identity) is some(:counted(own)) { @sample.minus(own) } else { @sample }
 }
 
 pub type History { pools: Map<Kind, Pool> }
 
 pub fn History.new() -> History { History { pools: Map() } }
 
-// What a calibration gave. It's none if it gave nothing, and some(none) for a broken unit.
-pub spec fn History.entry(self, kind: Kind, identity: Identity) -> Number?? {
-  if @pools.get(kind) is some(pool) { pool.values.get(identity) } else { none }
+// It's none if the calibration has no reading of this kind.
+pub spec fn History.entry(self, kind: Kind, identity: Identity) -> Entry? {
+  if @pools.get(kind) is some(pool) { pool.entries.get(identity) } else { none }
 }
 
 // Says that the sample has what each calibration but this one gave, and nothing else.
 pub spec fn History.has_others_in(self, sample: Sample, kind: Kind, own: Identity) -> Bool {
   if @pools.get(kind) is some(pool) {
-    is_of_others(sample, pool.values, own)
+    is_of_others(sample, pool.entries, own)
   } else {
     sample.count == 0 and sample.sum.value() == 0 and sample.sum_of_squares.value() == 0
   }
 }
 
 // Says that this is the first reading, unless that's further out than the tolerance is wide.
-pub spec fn is_value_of(value: Number?, measurement: Measurement) -> Bool {
+pub spec fn is_entry_for(entry: Entry, measurement: Measurement) -> Bool {
   lower = measurement.quantity.tolerance.lower.value()
   upper = measurement.quantity.tolerance.upper.value()
   measurement.readings.first() is some(first)
     and if max(lower - first.number.value(), first.number.value() - upper) > upper - lower {
-      value is none
+      entry is :broken
     } else {
-      value == some(first.number)
+      entry == :counted(first.number)
     }
 }
 
@@ -123,9 +126,9 @@ pub fn History.add(edit self, past: Record) {
   }
 
   claim every kind: Kind {
-    if (old self).entry(kind, own) is none and @entry(kind, own) is some(value) {
+    if (old self).entry(kind, own) is none and @entry(kind, own) is some(added) {
       any measurement in past.measurements {
-        Kind.of(own, measurement) == kind and is_value_of(value, measurement)
+        Kind.of(own, measurement) == kind and is_entry_for(added, measurement)
       }
     }
   }
@@ -133,9 +136,8 @@ pub fn History.add(edit self, past: Record) {
   identity = Identity.new(past.model, past.serial, past.date)
   for measurement in past.measurements {
     first = measurement.readings.first() else continue
-    is_left_out = is_broken(first.number, measurement.quantity.tolerance)
     edit pool = @pools.get_or_insert_by(Kind.of(identity, measurement), () => Pool.new())
-    pool.add(identity, if is_left_out { none } else { first.number })
+    pool.add(identity, entry_for(first.number, measurement.quantity.tolerance))
   }
 }
 
@@ -148,9 +150,10 @@ pub fn History.sample_for(self, assessed: Identity, kind: Kind) -> Sample {
   pool.without(assessed)
 }
 
-// One such unit would stretch the spread until the guard band vanished.
-fn is_broken(value: Number, tolerance: Limits) -> Bool {
+// One value that's far out of tolerance would stretch the spread until the guard band vanished.
+fn entry_for(value: Number, tolerance: Limits) -> Entry {
   width = tolerance.width()
-  not (tolerance.lower.minus(width).is_at_most(value)
-    and value.is_at_most(tolerance.upper.plus(width)))
+  is_near =
+    tolerance.lower.minus(width).is_at_most(value) and value.is_at_most(tolerance.upper.plus(width))
+  if is_near { :counted(value) } else { :broken }
 }
