@@ -112,9 +112,12 @@ fn Quantity.widest_limits(self) -> Limits? {
 // `narrowing` is how far each limit was moved in from the widest ones.
 pub data Choice { narrowing: Number, limits: Limits, risk: Number }
 
-// `unable` holds the false-accept probability at the narrowest limits, or none if there are no
-// limits to try.
-pub type Acceptance = met(Choice) | unable(Number?)
+// Only the first case has acceptance limits.
+pub type Acceptance =
+  | met(Choice)
+  | too_risky(least_risk: Number)  // even the narrowest limits miss the target
+  | no_step_in_tolerance           // no multiple of the resolution is within tolerance
+  | too_little_history             // nothing is known of the population
 
 // Finds the least narrowing, in steps of the resolution, that meets the target.
 pub fn Quantity.acceptance(self, population: Population, target: Number) -> Acceptance {
@@ -152,27 +155,26 @@ pub fn Quantity.acceptance(self, population: Population, target: Number) -> Acce
 
   // **No giving up early.** It's unable only if there are no limits to try, or the narrowest miss
   // the target.
-  claim if result is :unable(least_risk) {
-    if @widest_limits() is some(widest) {
-      least_risk is some(risk)
-        and risk == @risk_with(population, widest.narrowed(widest.most_narrowing(@resolution)))
-        and risk.value() > target.value()
-    } else {
-      least_risk is none
-    }
+  claim match result {
+    :met(_) => true
+    :too_risky(least_risk) => @widest_limits() is some(widest)
+      and least_risk == @risk_with(population, widest.narrowed(widest.most_narrowing(@resolution)))
+      and least_risk.value() > target.value()
+    :no_step_in_tolerance => @widest_limits() is none
+    :too_little_history => false
   }
 
   // The search always ends.
   claim terminates
 
-  widest = @widest_limits() else return :unable(none)
+  widest = @widest_limits() else return :no_step_in_tolerance
   var too_little = Number.zero(), enough = widest.most_narrowing(@resolution)
   if @risk_with(population, widest.narrowed(too_little)).is_at_most(target) {
     return :met(@choice_with(population, widest, too_little))
   }
 
   least_risk = @risk_with(population, widest.narrowed(enough))
-  if not least_risk.is_at_most(target) { return :unable(least_risk) }
+  if not least_risk.is_at_most(target) { return :too_risky(least_risk) }
 
   // The risk falls as the limits narrow, so bisect until the two ends are one step apart.
   while enough.minus(@resolution) != too_little {

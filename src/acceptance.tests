@@ -8,7 +8,8 @@ fn Quantity.as_stated(self, target: Number) -> Acceptance { @acceptance(@stated(
 fn summary(acceptance: Acceptance) -> Text {
   match acceptance {
     :met(choice) => "{choice.limits.lower.text()} to {choice.limits.upper.text()}"
-    :unable(_) => "unable"
+    :too_risky(_) | :no_step_in_tolerance => "unable"
+    :too_little_history => "unknown"
   }
 }
 

@@ -27,10 +27,10 @@ pub type Assessment {
   pub readonly measurement: Measurement,
   pub readonly sample: Sample?,  // none if the run has no history
   pub readonly target: Number,
-  pub readonly acceptance: Acceptance?,  // none if nothing is known of the population
+  pub readonly acceptance: Acceptance,
 }
   claim @acceptance == acceptance_for(@measurement.quantity, @sample, @target)
-  claim if @acceptance is some(:met(choice)) {
+  claim if @acceptance is :met(choice) {
     @measurement.quantity.tolerance.lower.value() <= choice.limits.lower.value()
       and choice.limits.upper.value() <= @measurement.quantity.tolerance.upper.value()
       and choice.risk.value() <= @target.value()
@@ -49,11 +49,12 @@ pub fn Assessment.new(
   Assessment { measurement, sample, target, acceptance }
 }
 
-pub fn acceptance_for(quantity: Quantity, sample: Sample?, target: Number) -> Acceptance? {
-  // **No guessing.** It's none exactly when there are too few values, and no stated spread.
-  claim (result is none) == (quantity.spread is none and (sample?.count else 0) < 20)
+pub fn acceptance_for(quantity: Quantity, sample: Sample?, target: Number) -> Acceptance {
+  // **No guessing.** It gives up exactly when there are too few values, and no stated spread.
+  claim (result is :too_little_history) == (quantity.spread is none and (sample?.count else 0) < 20)
 
-  quantity.acceptance(try quantity.population(sample), target)
+  population = quantity.population(sample) else return :too_little_history
+  quantity.acceptance(population, target)
 }
 
 pub fn Assessment.verdict_of(self, reading: Reading) -> Verdict {
@@ -62,7 +63,7 @@ pub fn Assessment.verdict_of(self, reading: Reading) -> Verdict {
 
   // **Pass.** A reading passes exactly when there are acceptance limits, and it's inside them.
   claim (result == :passed)
-    == (@acceptance is some(:met(choice))
+    == (@acceptance is :met(choice)
       and choice.limits.lower.value() <= value <= choice.limits.upper.value())
 
   // **Fail.** A reading fails exactly when it's out of tolerance, so no such reading passes.
@@ -70,10 +71,10 @@ pub fn Assessment.verdict_of(self, reading: Reading) -> Verdict {
 
   // **No risky pass.** Nothing passes under limits that miss the target.
   claim if result == :passed {
-    @acceptance is some(:met(choice)) and choice.risk.value() <= @target.value()
+    @acceptance is :met(choice) and choice.risk.value() <= @target.value()
   }
 
-  if @acceptance is some(:met(choice)) and choice.limits.has(reading.number) { return :passed }
+  if @acceptance is :met(choice) and choice.limits.has(reading.number) { return :passed }
   if @measurement.quantity.tolerance.has(reading.number) { :indeterminate } else { :failed }
 }
 

@@ -43,7 +43,7 @@ fn limits_among(others: Int, reading: Str) -> Text {
   past.add(Record.of(own))
   for serial in 0..others { past.add(Record.of(voltmeter("{serial}", ["0.9"]))) }
   calibration = Calibration.of(own, past, exact("0.001"))
-  some(:met(choice)) = calibration.assessments[0].acceptance else panic("it can be met")
+  :met(choice) = calibration.assessments[0].acceptance else panic("it can be met")
   "{choice.limits.lower.text()} to {choice.limits.upper.text()}, {choice.risk.text()}"
 }
 

@@ -1,6 +1,6 @@
 // The text of a certificate draft.
 import printf
-import ./acceptance { Limits, Quantity }
+import ./acceptance { Acceptance, Limits, Quantity }
 import ./assessment { Assessment }
 import ./calibration { Calibration }
 import ./number { Number }
@@ -49,10 +49,10 @@ fn sections(assessments: [Assessment]) -> Text {
 fn section(assessment: Assessment) -> Text {
   // It shows the limits that the readings were judged by, or says that there are none.
   claim result.contains(field("  Acceptance limits", match assessment.acceptance {
-    some(:met(choice)) =>
+    :met(choice) =>
       limits_text(choice.limits, assessment.measurement.quantity.resolution.places_needed())
-    some(:unable(_)) => "none: unable to meet the target"
-    none => "none: too little history"
+    :too_risky(_) | :no_step_in_tolerance => "none: unable to meet the target"
+    :too_little_history => "none: too little history"
   }))
 
   claim result.contains(field("  Quantity verdict", assessment.verdict().word))
@@ -66,19 +66,11 @@ fn section(assessment: Assessment) -> Text {
   text.add(population_lines(assessment))
   text.add(field("  Resolution", quantity.resolution.text()))
   text.add(field("  Tolerance limits", limits_text(quantity.tolerance, tolerance_places(quantity))))
-
-  (limits, risk) = match assessment.acceptance {
-    some(:met(choice)) => (
-      limits_text(choice.limits, quantity.resolution.places_needed()),
-      "at most {probability_text(choice.risk)}",
-    )
-    some(:unable(least_risk)) => ("none: unable to meet the target", least_risk_text(least_risk))
-    none => ("none: too little history", "unknown")
-  }
-
-  text.add(field("  Acceptance limits", limits))
+  text.add(
+    field("  Acceptance limits", acceptance_text(assessment.acceptance, quantity.resolution))
+  )
   text.add(field("  False-accept target", probability_text(assessment.target)))
-  text.add(field("  False-accept probability", risk))
+  text.add(field("  False-accept probability", risk_text(assessment.acceptance)))
   text.add(field("  Quantity verdict", assessment.verdict().word))
   if measurement.readings.is_empty() { text.add(field("  Readings", "none")) }
   text.add(reading_lines(assessment))
@@ -135,9 +127,21 @@ fn tolerance_places(quantity: Quantity) -> Size {
   )
 }
 
-fn least_risk_text(least_risk: Number?) -> Text {
-  risk = least_risk else return "none: no multiple of the resolution is within tolerance"
-  "{probability_text(risk)} at the narrowest limits"
+fn acceptance_text(acceptance: Acceptance, resolution: Number) -> Text {
+  match acceptance {
+    :met(choice) => limits_text(choice.limits, resolution.places_needed())
+    :too_risky(_) | :no_step_in_tolerance => "none: unable to meet the target"
+    :too_little_history => "none: too little history"
+  }
+}
+
+fn risk_text(acceptance: Acceptance) -> Text {
+  match acceptance {
+    :met(choice) => "at most {probability_text(choice.risk)}"
+    :too_risky(least_risk) => "{probability_text(least_risk)} at the narrowest limits"
+    :no_step_in_tolerance => "none: no multiple of the resolution is within tolerance"
+    :too_little_history => "unknown"
+  }
 }
 
 // This is exact too, but has an exponent in place of a long run of zeros.
