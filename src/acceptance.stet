@@ -2,7 +2,7 @@
 // the resolution, and then narrowing them by whole steps.
 import ./number { Number }
 import ./risk { Deviation, Population }
-import ./sample { Sample }
+import ./sample { Estimate, Sample }
 
 // Both ends are included.
 pub type Limits { pub readonly lower: Number, pub readonly upper: Number }
@@ -52,28 +52,45 @@ pub fn Quantity.new(
   Quantity { tolerance: Limits { lower, upper }, resolution, spread, uncertainty }
 }
 
-// `sample` has the past values that count, or is none if the run has no history. Returns none if
-// there are too few of them, and no stated spread either.
-pub fn Quantity.population(self, sample: Sample?) -> Population? {
-  // With enough values, the stated spread isn't used. With fewer, it's used as it is, centered.
+// What's known of a quantity's population. Both its limits and its draft go by this.
+pub type Basis = learned(Estimate) | stated(spread: Deviation) | unknown
+
+// `sample` has the past values that count, or is none if the run has no history.
+pub fn Quantity.basis(self, sample: Sample?) -> Basis {
+  // With enough values, the stated spread isn't used. With fewer, it's used as it is.
   claim if sample is some(past) and past.count >= 20 {
-    past.estimate(@resolution) is some(estimate)
-      and identical(result, some(estimate.population(@tolerance.lower, @tolerance.upper)))
+    past.estimate(@resolution) is some(estimate) and result == :learned(estimate)
   } else if @spread is some(stated) {
-    result is some(population)
+    result == :stated(stated)
+  } else {
+    result is :unknown
+  }
+
+  if sample?.estimate(@resolution) is some(estimate) { return :learned(estimate) }
+  if @spread is some(spread) { :stated(spread) } else { :unknown }
+}
+
+// Returns the population as it lies in the tolerance, or none if it's unknown.
+pub fn Quantity.population(self, basis: Basis) -> Population? {
+  // A stated spread is centered.
+  claim match basis {
+    :learned(estimate) =>
+      identical(result, some(estimate.population(@tolerance.lower, @tolerance.upper)))
+    :stated(stated) => result is some(population)
       and population.spread == stated
       and identical(population.above_lower, @tolerance.width().float() / 2.0)
       and identical(population.below_upper, population.above_lower)
-  } else {
-    result is none
+    :unknown => result is none
   }
 
-  if sample?.estimate(@resolution) is some(estimate) {
-    return estimate.population(@tolerance.lower, @tolerance.upper)
+  match basis {
+    :learned(estimate) => estimate.population(@tolerance.lower, @tolerance.upper)
+    :stated(spread) => {
+      half_width = @tolerance.width().float() / 2.0
+      Population { above_lower: half_width, below_upper: half_width, spread }
+    }
+    :unknown => none
   }
-
-  half_width = @tolerance.width().float() / 2.0
-  Population { above_lower: half_width, below_upper: half_width, spread: try @spread }
 }
 
 // Rounds the tolerance limits inward, to readings that the display can show. Returns none if it can

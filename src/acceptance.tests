@@ -1,7 +1,7 @@
 import random
 import ./helpers { coarse_meter, exact, resistor }
 
-fn Quantity.stated(self) -> Population { @population(none) else panic("it has a spread") }
+fn Quantity.stated(self) -> Population { @population(@basis(none)) else panic("it has a spread") }
 
 fn Quantity.as_stated(self, target: Number) -> Acceptance { @acceptance(@stated(), target) }
 

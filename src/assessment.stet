@@ -1,5 +1,5 @@
 // Gives a verdict to each reading, each quantity and the instrument.
-import ./acceptance { Acceptance, Quantity }
+import ./acceptance { Acceptance, Basis, Quantity }
 import ./number { Number }
 import ./sample { Sample }
 
@@ -26,10 +26,15 @@ pub data Measurement { name: Text, unit: Text, quantity: Quantity, readings: Lis
 pub type Assessment {
   pub readonly measurement: Measurement,
   pub readonly sample: Sample?,  // none if the run has no history
+  pub readonly basis: Basis,
   pub readonly target: Number,
   pub readonly acceptance: Acceptance,
 }
-  claim @acceptance == acceptance_for(@measurement.quantity, @sample, @target)
+  claim @basis == @measurement.quantity.basis(@sample)
+  claim @acceptance == acceptance_for(@measurement.quantity, @basis, @target)
+  // **No guessing.** It gives up exactly when there are too few values, and no stated spread.
+  claim (@acceptance is :too_little_history)
+    == (@measurement.quantity.spread is none and (@sample?.count else 0) < 20)
   claim if @acceptance is :met(choice) {
     @measurement.quantity.tolerance.lower.value() <= choice.limits.lower.value()
       and choice.limits.upper.value() <= @measurement.quantity.tolerance.upper.value()
@@ -45,15 +50,15 @@ pub fn Assessment.new(
     and result.sample == sample
     and result.target == target
 
-  acceptance = acceptance_for(measurement.quantity, sample, target)
-  Assessment { measurement, sample, target, acceptance }
+  basis = measurement.quantity.basis(sample)
+  acceptance = acceptance_for(measurement.quantity, basis, target)
+  Assessment { measurement, sample, basis, target, acceptance }
 }
 
-pub fn acceptance_for(quantity: Quantity, sample: Sample?, target: Number) -> Acceptance {
-  // **No guessing.** It gives up exactly when there are too few values, and no stated spread.
-  claim (result is :too_little_history) == (quantity.spread is none and (sample?.count else 0) < 20)
+pub fn acceptance_for(quantity: Quantity, basis: Basis, target: Number) -> Acceptance {
+  claim (result is :too_little_history) == (basis is :unknown)
 
-  population = quantity.population(sample) else return :too_little_history
+  population = quantity.population(basis) else return :too_little_history
   quantity.acceptance(population, target)
 }
 

@@ -78,20 +78,17 @@ fn section(assessment: Assessment) -> Text {
 }
 
 fn population_lines(assessment: Assessment) -> Text {
-  quantity = assessment.measurement.quantity
-  (center, stated) = match quantity.spread {
-    some(spread) => ("taken as centered", "{spread}")
-    none => ("unknown", "unknown")
+  (mean, spread) = match assessment.basis {
+    :learned(estimate) => {
+      places = tolerance_places(assessment.measurement.quantity) + 2
+      (estimate.mean_text(places), estimate.spread_text(places))
+    }
+    :stated(stated) => ("taken as centered", "{stated}")
+    :unknown => ("unknown", "unknown")
   }
 
-  sample = assessment.sample else return field("  Past spread", stated)
-
-  places = tolerance_places(quantity) + 2
-  (count, mean, spread) = match sample.estimate(quantity.resolution) {
-    some(estimate) => ("{sample.count}", estimate.mean_text(places), estimate.spread_text(places))
-    none => ("{sample.count}, too few", center, stated)
-  }
-
+  sample = assessment.sample else return field("  Past spread", spread)
+  count = if assessment.basis is :learned(_) { "{sample.count}" } else { "{sample.count}, too few" }
   field("  Past calibrations", count) + field("  Past mean", mean) + field("  Past spread", spread)
 }
 
