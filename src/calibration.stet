@@ -1,18 +1,16 @@
 // Assesses each quantity of an export.
 import ./assessment { Assessment, Measurement, Verdict }
 import ./bench { Export, ExportedQuantity }
-import ./history { History, Identity, Kind }
+import ./history { History, Kind }
 import ./number { Number }
-import ./record { Filled, Record, is_sound, matches, spells }
+import ./record { Identity, Record, is_sound, matches, spells }
 import ./sample { Sample }
 
-pub data Calibration { model: Filled, serial: Filled, date: Filled, assessments: List<Assessment> }
+pub data Calibration { identity: Identity, assessments: List<Assessment> }
 
 // Says that this is the export's instrument, with each of its quantities held to the target.
 pub spec fn Calibration.is_of(self, found: Export, target: Number) -> Bool {
-  @model == found.model
-    and @serial == found.serial
-    and @date == found.date
+  @identity.is_of(found)
     and @assessments.size == found.quantities.size
     and every at in 0..@assessments.size {
       @assessments[at].target == target
@@ -37,11 +35,7 @@ pub fn Calibration.of(found: Export, history: read History?, target: Number) -> 
   // **Own history.** Each quantity gets the past values of its own kind, less this calibration's.
   claim if succeeds {
     every assessment in result.assessments {
-      assessment.sample == sample_from(
-        history,
-        Identity.new(found.model, found.serial, found.date),
-        assessment.measurement,
-      )
+      assessment.sample == sample_from(history, result.identity, assessment.measurement)
     }
   }
 
@@ -66,8 +60,7 @@ pub fn Calibration.of(found: Export, history: read History?, target: Number) -> 
   // **No needless refusal.** It fails only for a blank identity, a wrong count or a bad number.
   claim succeeds == is_sound(found)
 
-  Record { model, serial, date, measurements } = Record.of(found)
-  identity = Identity.new(model, serial, date)
+  Record { identity, measurements } = Record.of(found)
   var assessments = List<Assessment>()
   for done, measurement in take measurements {
     invariant assessments.size == done
@@ -87,7 +80,7 @@ pub fn Calibration.of(found: Export, history: read History?, target: Number) -> 
     fails_out_of_tolerance(assessments[at], found.quantities[at])
   }
 
-  Calibration { model, serial, date, assessments }
+  Calibration { identity, assessments }
 }
 
 pub fn sample_from(

@@ -18,15 +18,15 @@ pub fn of(export_name: Str, calibration: Calibration) -> Text {
   claim result.contains(sections(calibration.assessments))
 
   // **Named instrument.** It has the model, the serial and the date, which can't be blank.
-  claim result.contains(field("Model", calibration.model))
-  claim result.contains(field("Serial", calibration.serial))
-  claim result.contains(field("Date", calibration.date))
+  claim result.contains(field("Model", calibration.identity.model.value))
+  claim result.contains(field("Serial", calibration.identity.serial.value))
+  claim result.contains(field("Date", calibration.identity.date.value))
 
   var text = "{title}\n\n"
   text.add(field("Export", export_name))
-  text.add(field("Model", calibration.model))
-  text.add(field("Serial", calibration.serial))
-  text.add(field("Date", calibration.date))
+  text.add(field("Model", calibration.identity.model.value))
+  text.add(field("Serial", calibration.identity.serial.value))
+  text.add(field("Date", calibration.identity.date.value))
   text.add(field("Instrument verdict", calibration.verdict().word))
   text.add(sections(calibration.assessments))
   text.add("\n{legend}\n")

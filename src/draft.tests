@@ -1,8 +1,10 @@
-import ./helpers { assessed, coarse_meter, exact, resistor, sample_of }
-import ./record
+import ./helpers { assessed, coarse_meter, exact, resistor, resistor_export, sample_of }
+import ./bench { Export }
+import ./record { Record }
 
-fn draft_for(take assessment: Assessment, model: record.Filled = "SR-1500") -> Text {
-  of("r-88", Calibration { model, serial: "88", date: "2027-01-06", assessments: [assessment] })
+fn draft_for(take assessment: Assessment, model: Str = "SR-1500") -> Text {
+  identity = Record.of(Export { ..resistor_export(), model }).identity
+  of("r-88", Calibration { identity, assessments: [assessment] })
 }
 
 test "a draft shows the readings as written, their limits and each verdict" {

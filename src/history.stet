@@ -3,24 +3,11 @@
 import ./acceptance { Limits }
 import ./assessment { Measurement }
 import ./number { Number }
-import ./record { Record }
+import ./record { Filled, Identity, Record }
 import ./sample { Sample }
 
-// Tells one calibration from another. The texts are shared, since each quantity refers to them.
-pub data Identity { model: Frozen<Text>, serial: Frozen<Text>, date: Frozen<Text> }
-
-pub fn Identity.new(model: Str, serial: Str, date: Str) -> Identity {
-  claim result.model.value == model and result.serial.value == serial and result.date.value == date
-
-  Identity {
-    model: Frozen.of(Text(model)),
-    serial: Frozen.of(Text(serial)),
-    date: Frozen.of(Text(date)),
-  }
-}
-
 // What has to be the same for two readings to be of one population.
-pub data Kind { model: Frozen<Text>, name: Text, unit: Text, tolerance: Limits }
+pub data Kind { model: Frozen<Filled>, name: Text, unit: Text, tolerance: Limits }
 
 pub fn Kind.of(identity: Identity, measurement: Measurement) -> Kind {
   claim result.model == identity.model
@@ -111,7 +98,7 @@ pub spec fn is_entry_for(entry: Entry, measurement: Measurement) -> Bool {
 
 // Past exports have to be added in the order of their folders' names, since the first is kept.
 pub fn History.add(edit self, past: Record) {
-  spec own = Identity.new(past.model, past.serial, past.date)
+  spec own = past.identity
 
   // **First is kept.** An export changes no entry that's already there, and none but its own.
   claim every kind: Kind, other: Identity {
@@ -133,11 +120,10 @@ pub fn History.add(edit self, past: Record) {
     }
   }
 
-  identity = Identity.new(past.model, past.serial, past.date)
   for measurement in past.measurements {
     first = measurement.readings.first() else continue
-    edit pool = @pools.get_or_insert_by(Kind.of(identity, measurement), () => Pool.new())
-    pool.add(identity, entry_for(first.number, measurement.quantity.tolerance))
+    edit pool = @pools.get_or_insert_by(Kind.of(past.identity, measurement), () => Pool.new())
+    pool.add(past.identity, entry_for(first.number, measurement.quantity.tolerance))
   }
 }
 

@@ -6,8 +6,7 @@ fn sample_from(exports: [Export]) -> Sample {
   var history = History.new()
   for found in exports { history.add(Record.of(found)) }
   own = Record.of(voltmeter("own", []))
-  identity = Identity.new(own.model, own.serial, own.date)
-  history.sample_for(identity, Kind.of(identity, own.measurements[0]))
+  history.sample_for(own.identity, Kind.of(own.identity, own.measurements[0]))
 }
 
 fn sample_with(values: [Str]) -> Sample { helpers.sample_of(values.map(value => (value, 1))) }

@@ -9,7 +9,15 @@ import ./risk { Deviation }
 // Text that isn't blank once trimmed.
 pub type Filled = Text where not unicode.trim(it).is_empty()
 
-pub data Record { model: Filled, serial: Filled, date: Filled, measurements: List<Measurement> }
+// Tells one calibration from another. The texts are shared, since a history refers to them for each
+// quantity.
+pub data Identity { model: Frozen<Filled>, serial: Frozen<Filled>, date: Frozen<Filled> }
+
+pub spec fn Identity.is_of(self, found: Export) -> Bool {
+  @model.value == found.model and @serial.value == found.serial and @date.value == found.date
+}
+
+pub data Record { identity: Identity, measurements: List<Measurement> }
 
 // Says that each column is in its place, and each reading is there as the station wrote it.
 pub spec fn matches(measurement: Measurement, exported: ExportedQuantity) -> Bool {
@@ -70,22 +78,29 @@ pub spec fn is_sound(found: Export) -> Bool {
 pub fn Record.of(found: Export) -> Record {
   claim succeeds == is_sound(found)
   claim if succeeds {
-    result.model == found.model
-      and result.serial == found.serial
-      and result.date == found.date
+    result.identity.is_of(found)
       and result.measurements.size == found.quantities.size
       and every at in 0..found.quantities.size {
         matches(result.measurements[at], found.quantities[at])
       }
   }
 
-  model = Filled.of(found.model) else fail blank("model")
-  serial = Filled.of(found.serial) else fail blank("serial")
-  date = Filled.of(found.date) else fail blank("date")
+  identity = identity_of(found)
   check_count(found)
 
   measurements = found.quantities.map(exported => measurement_of(exported))
-  Record { model, serial, date, measurements }
+  Record { identity, measurements }
+}
+
+fn identity_of(found: Export) -> Identity {
+  claim succeeds == is_identified(found)
+  claim if succeeds { result.is_of(found) }
+
+  Identity {
+    model: Frozen.of(Filled.of(found.model) else fail blank("model")),
+    serial: Frozen.of(Filled.of(found.serial) else fail blank("serial")),
+    date: Frozen.of(Filled.of(found.date) else fail blank("date")),
+  }
 }
 
 // A file that's cut short at the end of a line looks whole, so only the station's count can tell.
