@@ -25,9 +25,8 @@ Export = namedtuple("Export", "model serial date reading_count quantities")
 Quantity = namedtuple("Quantity", "line name unit lower upper resolution uncertainty spread readings")
 Reading = namedtuple("Reading", "line text")
 
-# What one look at a path found, or else the number of the error that it met. The other is None.
-Look = namedtuple("Look", "found error")
-# How an export stood, in Looks. `entry` is at its own name in the folder above, even if that's a link.
+# How an export stood. Each look at a path is a pair: what it found, and the error's number or 0.
+# `entry` is the look at the export's own name in the folder above, which doesn't follow a link.
 Snapshot = namedtuple("Snapshot", "contents files folder entry")
 
 FILES = ["instrument.csv", "quantities.csv", "readings.csv"]
@@ -88,7 +87,8 @@ def _check_and_snapshot(folder):
     """Refuses an export that's too large or is gone, and otherwise returns how it stands."""
     check_sizes(folder)
     snapshot = _take_snapshot(folder)
-    if snapshot.entry.error in [errno.ENOENT, errno.ENOTDIR] or os.path.isfile(folder):
+    _, entry_error = snapshot.entry
+    if entry_error in [errno.ENOENT, errno.ENOTDIR] or os.path.isfile(folder):
         raise ExportGone("it's gone")
     return snapshot
 
@@ -96,8 +96,10 @@ def _check_and_snapshot(folder):
 def check_sizes(folder):
     """Refuses an export that has a file that's too large, without reading any of it."""
     for name in FILES:
-        with contextlib.suppress(OSError):  # That's reported when the file is parsed.
-            _check_size(name, os.path.getsize(os.path.join(folder, name)))
+        try:
+            _check_size(name, os.stat(os.path.join(folder, name)).st_size)
+        except OSError:
+            pass  # That's reported when the file is parsed.
 
 
 def _check_size(name, size):
@@ -133,8 +135,8 @@ def _look_at(path, get_details):
     try:
         details = get_details(path)
     except OSError as error:
-        return Look(None, error.errno)
-    return Look((details.st_dev, details.st_ino, details.st_size, details.st_mtime_ns, details.st_ctime_ns), None)
+        return None, error.errno
+    return (details.st_dev, details.st_ino, details.st_size, details.st_mtime_ns, details.st_ctime_ns), 0
 
 
 def _look_inside(path):
@@ -142,11 +144,11 @@ def _look_inside(path):
     try:
         details = os.stat(path)
         if not stat.S_ISREG(details.st_mode):
-            return Look(b"", None)
+            return b"", 0
         with open(path, "rb") as file:
-            return Look(hashlib.sha256(file.read(min(details.st_size, MAX_FILE_BYTES))).digest(), None)
+            return hashlib.sha256(file.read(min(details.st_size, MAX_FILE_BYTES))).digest(), 0
     except OSError as error:
-        return Look(None, error.errno)
+        return None, error.errno
 
 
 # Parsing
