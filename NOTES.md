@@ -25,7 +25,7 @@ These are the ones that neither SPEC.md nor README.md gives.
 - It's JCGM 106's global consumer's risk, for a unit that's picked at random. It isn't the chance that one passed unit is bad, which can be much higher.
 - With a stated spread, it can be too low for a population that's off center. It can always be too low for a station that cuts digits off in place of rounding.
 - One target covers the run, and each quantity meets it separately. An instrument's risk over all of its quantities can be higher.
-- The probability is rounded up to four significant digits, and to at least 1e-100 and at most 1, before it's compared with the target. A target is above 0 and below 1.
+- The probability is rounded up to four significant digits, and to at least 1e-100 and at most 1, before it's compared with the target.
 
 ### Limits and verdicts
 - A tolerance's lower limit is below its upper, and one-sided tolerances aren't supported. Limits include their ends.

@@ -26,6 +26,10 @@ expect_text drafts/dmm-1042.txt 'Acceptance limits         9.9956 to 10.0044'
 expect_text drafts/dmm-1042.txt 'Reading 10.0049           indeterminate'
 expect_text drafts/dmm-1042.txt 'none: unable to meet the target'
 
+expect_exit 1 exports --drafts drafts --target 0.02 --history exports
+printf 'dmm-1042: indeterminate\ngauge-7: fail\nresistor-88: pass\n' | diff - out
+expect_text drafts/dmm-1042.txt 'Past calibrations         0, too few'
+
 rm -r exports/dmm-1042 exports/gauge-7
 expect_exit 0 exports --drafts drafts --target 0.02
 
